@@ -1,0 +1,20 @@
+# Notes
+
+## Open questions
+- **What is the purity limit?** The spec gives no figures. It's 90% here, the bottom of the usual
+  range for "oxygen 93%". The plant's sizes are made up too, to suit a county hospital.
+- **What are quiet hours?** They go by demand and not by the time of day, since a busy night is no
+  time to fill cylinders. The simulation has no time of day.
+- **When does a bank count as refilled?** Only when it's full, or the first litre would clear the
+  flag. A flagged bank that's partly filled is still used if the wards need it.
+- **Who may call?** The spec has no sign-in, and any caller can cut the power, so the server
+  listens only on the loopback address.
+
+## Rules that must always hold
+1. Gas below the purity limit never goes to the wards or into cylinders.
+2. Filling stops before ward pressure is allowed to suffer.
+3. The reserve changes banks only when the other holds gas.
+4. An empty bank stays flagged until it's replaced or refilled.
+5. The wards never go short while a cylinder holds gas.
+6. The reserve lasts at least as many hours as the plant reports, if demand doesn't rise.
+7. No gas appears or vanishes: all that's made is vented, stored or delivered.
