@@ -1,0 +1,17 @@
+fn parse_line(line: Str) -> Command { parse(line.words().list()) }
+
+test "a demand is a whole number within its range" {
+  expect parse_line("demand 0") == :demand(0)
+  expect parse_line("demand 10000") == :demand(10_000)
+  number = each("", "-1", "10001", "1.5", "lots", "1 2", "99999999999999999999999")
+  expect parse_line("demand {number}") fails :bad_demand
+}
+
+test "the power is on or off" {
+  expect parse_line("power on") == :power(true)
+  expect parse_line("power off") == :power(false)
+  expect parse_line(each("power", "power 1", "power on off")) fails :bad_power
+}
+
+expect parse_line("status now") fails :bad_status
+expect parse_line(each("", "open")) fails :unknown_command

@@ -1,0 +1,53 @@
+// oxygen-plant --port PORT
+//
+// Simulates a hospital's oxygen plant, and answers requests about it over UDP.
+//
+// It listens only on this machine. Any caller can cut the power, and on an open network a forged
+// sender's address would aim the replies, which are much larger than the requests, at someone else.
+must only panic explicitly
+
+import cli
+import io
+import net
+import serving
+import tasks
+import ./server { Server }
+
+const host: Host = "127.0.0.1"
+const max_datagram_size = 512
+
+// Simulates a hospital's oxygen plant.
+data Options is cli.Cli {
+  port: net.Port,  // the UDP port to listen at, on this machine
+}
+
+// One task owns the plant, so requests take effect one at a time, in the order that they arrive.
+// Returns when it's canceled or the socket fails.
+fn serve(socket: net.Socket) {
+  var server = Server.new()
+  loop {
+    var datagram = List<u8>()
+    match Udp.receive(socket, edit datagram, max_datagram_size) {
+      :ok(_, sender) => if server.reply_to(datagram) is some(reply) {
+        _ = Udp.reply(socket, sender, reply)  // A caller that gets no reply asks again.
+      }
+      :refused | :timed_out => {}
+      :closed | :canceled | :malformed => return
+    }
+  }
+}
+
+fn main() -> u8 {
+  Options { port } = cli.read<Options>("oxygen-plant") catch e { return cli.report(e) }
+  _serving = serving.begin()
+  socket = net.listen_udp(host, port) catch e { return io.report(1, "oxygen-plant: {e}") }
+  Console.line("ready")
+  was_told_to_stop = tasks.cancel_when(
+    () => {
+      serve(socket)
+      tasks.is_canceled()
+    },
+    () => { _ = Signal.wait_for_term() },
+  )
+  if was_told_to_stop { 0 } else { io.report(1, "oxygen-plant: the socket failed") }
+}

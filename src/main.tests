@@ -1,0 +1,62 @@
+// These tests run the real main on a simulated network and clock.
+import json
+import server/scenarios { checkpoint, send_sigterm, udp_connect_to, write_bytes }
+import ./server { Reply }
+import ./status { Status }
+
+with scenarios
+
+const callers: List<Text> = ["ann", "bob", "cat"]
+
+fn with_server(scenario: fn()) {
+  scenarios.run(main, settings: ["--port", "8090"], () => {
+    for caller in callers { udp_connect_to(caller, 8090) }
+    scenario()
+  })
+}
+
+// Sends a datagram, and returns the reply, which is empty if none came.
+fn send(datagram: [u8], caller: Str = "ann") -> Text {
+  write_bytes(caller, datagram, 100ms).bytes().utf8_lossy()
+}
+
+fn ask(request: Str, caller: Str = "ann") -> Status {
+  json.decode<Reply>(send(request, caller)).status else panic("the request was refused")
+}
+
+test "one caller sees what another has changed" {
+  with_server(() => {
+    expect ask("demand 350\n").wards.demand_lpm == 350
+    expect not ask("power off").has_power
+    seen = ask("status", caller: "bob")
+    expect seen.wards.demand_lpm == 350 and not seen.has_power
+  })
+}
+
+test "a bad request is told why, and changes nothing" {
+  with_server(() => {
+    before = ask("status")
+    expect send("power down") == `{"error":"power takes on or off"}` + "\n"
+    expect ask("status") == before
+  })
+}
+
+test "a datagram that isn't a request gets no reply" {
+  with_server(() => {
+    expect send(send("status")).is_empty()
+    expect send(send("nonsense")).is_empty()
+    expect send([0, 1, 0, 0, 0x21, 0x12, 0xa4, 0x42]).is_empty()
+    expect send(" \n").is_empty()
+    expect send("power off".pad_end(max_datagram_size + 1)).is_empty()
+    expect ask("status".pad_end(max_datagram_size)).has_power
+  })
+}
+
+test "the server stops cleanly when it's told to" {
+  with_server(() => {
+    _ = ask("status")
+    since = checkpoint()
+    send_sigterm()
+    expect since.exit_codes() == [0]
+  })
+}

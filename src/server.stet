@@ -1,0 +1,36 @@
+// Turns each datagram into a change to the plant and a reply.
+import json { Json }
+import ./command { Command }
+import ./plant { Plant }
+import ./status { Status }
+
+// A reply has either a status or an error.
+pub data Reply is Json { status: Status? = none, error: Text? = none }
+
+pub type Server { plant: Plant }
+
+pub fn Server.new() -> Server { Server { plant: Plant.new() } }
+
+// Returns none for a datagram that isn't a request. A reply never looks like one, so two servers
+// can't be made to answer each other forever.
+fn request_words(datagram: [u8]) -> List<Str>? {
+  text = (try datagram.utf8()).trim()
+  if (try text.get(0)).is_letter() { text.words().list() } else { none }
+}
+
+fn Server.apply(edit self, order: Command) {
+  match order {
+    :status => {}
+    :demand(flow) => @plant.set_demand(flow)
+    :power(is_on) => @plant.set_power(is_on)
+  }
+}
+
+pub fn Server.reply_to(edit self, datagram: [u8]) -> Text? {
+  order = command.parse(try request_words(datagram)) catch refusal {
+    return "{json.encode(Reply { error: refusal.message })}\n"
+  }
+
+  @apply(order)
+  "{json.encode(Reply { status: Status.of(@plant) })}\n"
+}
