@@ -1,13 +1,18 @@
 // Reads the commands that callers send.
 import ./gas { Flow, max_flow }
 
-pub type Command = status | demand(Flow) | power(is_on: Bool)
+// Other callers wait while the plant is advanced, so one request can't ask for more than a week.
+pub const max_advance = 7 * 24 * 3600
+
+pub type Advance = Int where 0 <= it <= max_advance
+pub type Command = status | demand(Flow) | power(is_on: Bool) | advance(Advance)
 
 pub table Refusal | message: Str {
-  unknown_command | "the commands are status, demand and power"
+  unknown_command | "the commands are status, demand, power and advance"
   bad_status      | "status takes nothing after it"
   bad_demand      | "demand takes a whole number of litres a minute, from 0 to {max_flow}"
   bad_power       | "power takes on or off"
+  bad_advance     | "advance takes a whole number of seconds, from 0 to {max_advance}"
 }
 
 pub fn parse(words: [Str]) -> Command fails Refusal {
@@ -20,6 +25,9 @@ pub fn parse(words: [Str]) -> Command fails Refusal {
     ["power", "on"] => :power(true)
     ["power", "off"] => :power(false)
     ["power", ..] => fail :bad_power
+    ["advance", number] if number.parse_digits(10) is some(n) and Advance.of(n) is some(seconds) =>
+      :advance(seconds)
+    ["advance", ..] => fail :bad_advance
     else => fail :unknown_command
   }
 }

@@ -13,5 +13,10 @@ test "the power is on or off" {
   expect parse_line(each("power", "power 1", "power on off")) fails :bad_power
 }
 
+test "an advance is at most a week" {
+  expect parse_line("advance 604800") == :advance(604_800)
+  expect parse_line("advance {each("", "-1", "604801", "1h")}") fails :bad_advance
+}
+
 expect parse_line("status now") fails :bad_status
 expect parse_line(each("", "open")) fails :unknown_command

@@ -33,6 +33,17 @@ test "one caller sees what another has changed" {
   })
 }
 
+test "purity falls as demand rises" {
+  with_server(() => {
+    quiet = ask("advance 600")
+    _ = ask("demand 600")
+    busy = ask("advance 600")
+    expect (quiet.seconds, busy.seconds) == (600, 1200)
+    expect busy.generator.purity_percent < quiet.generator.purity_percent - 3
+    expect (quiet.generator.turn_length_seconds, busy.generator.turn_length_seconds) == (48, 30)
+  })
+}
+
 test "a bad request is told why, and changes nothing" {
   with_server(() => {
     before = ask("status")
