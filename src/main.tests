@@ -44,6 +44,27 @@ test "purity falls as demand rises" {
   })
 }
 
+test "weak gas is vented after a power cut, and the wards get none of it" {
+  with_server(() => {
+    _ = ask("power off")
+    expect ask("advance 600").generator.state == :stopped
+    _ = ask("power on")
+    seen = ask("advance 30")
+    expect seen.generator.state == :venting and seen.generator.purity_percent < 90
+    expect seen.generator.flow_lpm == 150 and seen.generator.vented_lpm == 150
+    expect seen.wards.purity_percent == seen.tank.purity_percent and seen.tank.purity_percent > 95
+    expect (seen.wards.flow_lpm, seen.wards.pressure_kpa, seen.tank.pressure_kpa) == (200, 400, 629)
+    expect ask("advance 300").generator.state == :supplying
+  })
+}
+
+test "with nothing flowing to the wards, their purity is null" {
+  with_server(() => {
+    _ = ask("demand 0")
+    expect send("advance 1").contains(`"flow_lpm":0,"pressure_kpa":400,"purity_percent":null`)
+  })
+}
+
 test "a bad request is told why, and changes nothing" {
   with_server(() => {
     before = ask("status")

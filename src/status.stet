@@ -1,8 +1,9 @@
 // What callers are told about the plant, in the units that a dashboard shows. Every figure is
 // rounded down, so gas that's just under the purity limit never reads as if it met it.
 import json { Json }
-import ./gas { Purity, percent }
-import ./generator { Bed, Generator, Load, bed_capacity }
+import ./controller
+import ./gas { Purity, Vessel, percent }
+import ./generator { Bed, Load, bed_capacity }
 import ./plant { Plant }
 
 pub type Hundredths = Decimal(2)
@@ -12,11 +13,25 @@ pub data Status is Json {
   has_power: Bool,
   wards: WardStatus,
   generator: GeneratorStatus,
+  tank: TankStatus,
 }
 
-pub data WardStatus { demand_lpm: Int }
+pub data WardStatus {
+  demand_lpm: Int,
+  flow_lpm: Int,
+  pressure_kpa: Int,
+  purity_percent: Hundredths?,  // none when nothing is flowing
+}
+
+pub WardStatus is Json { writes_null = true }
+
+pub data TankStatus { pressure_kpa: Int, purity_percent: Hundredths }
+pub type GeneratorState = supplying | venting | stopped
 
 pub data GeneratorStatus {
+  state: GeneratorState,
+  flow_lpm: Int,
+  vented_lpm: Int,
   purity_percent: Hundredths,
   working_bed: Bed,
   turn_elapsed_seconds: Int,
@@ -29,14 +44,41 @@ fn purity_percent(purity: Purity) -> Hundredths { Hundredths.units(purity * 100 
 
 fn load_percent(load: Load) -> Int { load * 100 / bed_capacity }
 
-fn generator_status(generator: Generator) -> GeneratorStatus {
+fn ward_status(plant: Plant) -> WardStatus {
+  delivered = plant.last.to_wards
+  WardStatus {
+    demand_lpm: plant.demand,
+    flow_lpm: delivered.amount,
+    pressure_kpa: controller.ward_kpa(plant.last.demand, delivered.amount),
+    purity_percent: if delivered.amount > 0 { purity_percent(delivered.purity) } else { none },
+  }
+}
+
+fn tank_status(tank: Vessel) -> TankStatus {
+  TankStatus {
+    pressure_kpa: tank.gas.amount / controller.tank_gas_per_kpa,
+    purity_percent: purity_percent(tank.gas.purity),
+  }
+}
+
+table generator_state(has_power: Bool, route: controller.Route) -> GeneratorState {
+  false | _     => :stopped
+  true  | :vent => :venting
+  true  | :tank => :supplying
+}
+
+fn generator_status(plant: Plant) -> GeneratorStatus {
+  beds = plant.generator
   GeneratorStatus {
-    purity_percent: purity_percent(generator.purity),
-    working_bed: generator.working_bed,
-    turn_elapsed_seconds: generator.turn_elapsed,
-    turn_length_seconds: generator.turn_length,
-    working_load_percent: load_percent(generator.working_load),
-    resting_load_percent: load_percent(generator.resting_load),
+    state: generator_state(plant.has_power, plant.route),
+    flow_lpm: plant.last.made,
+    vented_lpm: plant.last.vented,
+    purity_percent: purity_percent(beds.purity),
+    working_bed: beds.working_bed,
+    turn_elapsed_seconds: beds.turn_elapsed,
+    turn_length_seconds: beds.turn_length,
+    working_load_percent: load_percent(beds.working_load),
+    resting_load_percent: load_percent(beds.resting_load),
   }
 }
 
@@ -44,7 +86,8 @@ pub fn Status.of(plant: Plant) -> Status {
   Status {
     seconds: plant.seconds,
     has_power: plant.has_power,
-    wards: WardStatus { demand_lpm: plant.demand },
-    generator: generator_status(plant.generator),
+    wards: ward_status(plant),
+    generator: generator_status(plant),
+    tank: tank_status(plant.tank),
   }
 }

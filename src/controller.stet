@@ -1,0 +1,47 @@
+// The controller's decisions, each made from the plant's readings.
+import ./gas { Amount, Flow, Purity, litre, percent, purity_limit }
+import ./generator { rated_flow }
+
+// The tank's volume is 3,000 litres, so each kPa of pressure is 30 litres of gas.
+pub const tank_gas_per_kpa = 30 * litre
+pub const tank_capacity: Amount = 700 * tank_gas_per_kpa
+pub const normal_ward_kpa = 400
+
+// With less than this in the tank, the regulator can't hold the wards at their normal pressure.
+const tank_floor: Amount = 420 * tank_gas_per_kpa
+
+const max_generator_flow: Flow = 800
+const recovery_flow: Flow = 150
+
+// This is above the limit, so that the vent doesn't chatter.
+const resume_purity: Purity = 92 * percent
+
+// Where the generator's gas goes.
+pub type Route = tank | vent
+
+pub fn next_route(route: Route, purity: Purity) -> Route {
+  claim if purity < 90 * percent { result == :vent }
+  claim if purity >= 92 * percent { result == :tank }
+
+  if purity < purity_limit { :vent } else if purity >= resume_purity { :tank } else { route }
+}
+
+// The generator replaces what has left the tank. Only the wards' own demand can push it past its
+// rating, and while it vents it runs gently, so that the beds come clean.
+pub fn generator_flow(route: Route, demand: Flow, tank_room: Amount) -> Flow {
+  match route {
+    :vent => recovery_flow
+    :tank => min(demand.clamp(rated_flow, max_generator_flow), tank_room)
+  }
+}
+
+pub fn tank_share(demand: Flow, in_tank: Amount) -> Flow {
+  min(demand, max(in_tank - tank_floor, 0))
+}
+
+// Pressure sags in step with the share of the demand that isn't met.
+pub fn ward_kpa(demand: Flow, delivered: Amount) -> Int {
+  claim (result == 400) == (delivered >= demand)
+
+  if delivered >= demand { normal_ward_kpa } else { normal_ward_kpa * delivered / demand }
+}

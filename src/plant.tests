@@ -1,0 +1,62 @@
+fn Plant.tank_kpa(self) -> Int { @tank.gas.amount / controller.tank_gas_per_kpa }
+
+fn Plant.ward_kpa(self) -> Int { controller.ward_kpa(@last.demand, @last.to_wards.amount) }
+
+// Returns how many seconds it took for the condition to hold.
+fn Plant.run_until(edit self, is_done: fn(Plant) -> Bool) -> Int {
+  for elapsed in 0..7 * 24 * 3600 {
+    if is_done(self) { return elapsed }
+    @step()
+  }
+
+  panic("it didn't happen in a week")
+}
+
+test "the generator alone carries a demand a little over its rating" {
+  var plant = Plant.new()
+  plant.set_demand(each(0, 1, 200, 500, 600))
+  for _ in 0..3600 {
+    plant.step()
+    expect plant.last.vented == 0 and plant.ward_kpa() == 400 and plant.tank_kpa() >= 699
+  }
+}
+
+test "a surge spoils the gas, which is vented until it's back to 92%" {
+  var plant = Plant.new()
+  plant.set_demand(each(700, 10_000))
+  expect plant.run_until(now => now.generator.purity < 90 * percent) < 300
+  while plant.generator.purity < 92 * percent {
+    expect plant.last.made > 0 and plant.last.vented == plant.last.made
+    plant.step()
+  }
+
+  expect plant.last.vented == 0
+}
+
+test "the tank carries the wards for the first 42 minutes of a power cut" {
+  var plant = Plant.new()
+  plant.set_power(false)
+  expect plant.run_until(now => now.last.to_wards.amount < 200) == 42 * 60
+  expect plant.tank_kpa() == 420 and plant.last.made == 0
+}
+
+test "after a long power cut the generator vents for some minutes, and then refills the tank" {
+  var plant = Plant.new()
+  plant.set_power(false)
+  plant.advance(3600)
+  plant.set_power(true)
+  expect 120 < plant.run_until(now => now.route == :tank) < 300
+  expect plant.run_until(now => now.tank_kpa() >= 699) < 1800
+}
+
+test "gas that a full tank has no room for is vented" {
+  var plant = Plant.new()
+  plant.set_demand(0)
+  plant.step()
+  plant.set_power(false)
+  plant.step()
+  plant.set_power(true)
+  plant.step()
+  expect plant.route == :tank and plant.tank_kpa() == 700
+  expect plant.last.made == 150 and plant.last.vented == 150
+}
