@@ -1,17 +1,19 @@
 // Reads the commands that callers send.
 import ./gas { Flow, max_flow }
+import ./reserve { Side }
 
 // Other callers wait while the plant is advanced, so one request can't ask for more than a week.
 pub const max_advance = 7 * 24 * 3600
 
 pub type Advance = Int where 0 <= it <= max_advance
-pub type Command = status | demand(Flow) | power(is_on: Bool) | advance(Advance)
+pub type Command = status | demand(Flow) | power(is_on: Bool) | replace(Side) | advance(Advance)
 
 pub table Refusal | message: Str {
-  unknown_command | "the commands are status, demand, power and advance"
+  unknown_command | "the commands are status, demand, power, replace and advance"
   bad_status      | "status takes nothing after it"
   bad_demand      | "demand takes a whole number of litres a minute, from 0 to {max_flow}"
   bad_power       | "power takes on or off"
+  bad_replace     | "replace takes a or b"
   bad_advance     | "advance takes a whole number of seconds, from 0 to {max_advance}"
 }
 
@@ -25,6 +27,8 @@ pub fn parse(words: [Str]) -> Command fails Refusal {
     ["power", "on"] => :power(true)
     ["power", "off"] => :power(false)
     ["power", ..] => fail :bad_power
+    ["replace", name] if Side.from_name(name) is some(side) => :replace(side)
+    ["replace", ..] => fail :bad_replace
     ["advance", number] if number.parse_digits(10) is some(n) and Advance.of(n) is some(seconds) =>
       :advance(seconds)
     ["advance", ..] => fail :bad_advance

@@ -13,6 +13,11 @@ test "the power is on or off" {
   expect parse_line(each("power", "power 1", "power on off")) fails :bad_power
 }
 
+test "a bank is named a or b" {
+  expect parse_line("replace b") == :replace(:b)
+  expect parse_line(each("replace", "replace c", "replace a b")) fails :bad_replace
+}
+
 test "an advance is at most a week" {
   expect parse_line("advance 604800") == :advance(604_800)
   expect parse_line("advance {each("", "-1", "604801", "1h")}") fails :bad_advance

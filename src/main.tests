@@ -65,6 +65,26 @@ test "with nothing flowing to the wards, their purity is null" {
   })
 }
 
+test "a day without power empties both banks, and a delivery brings the wards back" {
+  with_server(() => {
+    expect ask("power off").reserve.hours == 20
+
+    noon = ask("advance 43200").reserve
+    expect noon.duty == :b and noon.a.is_flagged_empty and not noon.b.is_flagged_empty
+    expect (noon.b.litres, noon.b.pressure_kpa, noon.flow_lpm) == (104_396, 13_049, 200)
+    expect noon.hours == 8.69
+
+    night = ask("advance 43200")
+    expect night.reserve.duty == :b and night.reserve.b.is_flagged_empty
+    expect night.reserve.hours == 0 and night.wards.pressure_kpa == 0
+
+    _ = ask("replace a")
+    after = ask("advance 1")
+    expect not after.reserve.a.is_flagged_empty and after.reserve.b.is_flagged_empty
+    expect after.wards.pressure_kpa == 400 and after.wards.purity_percent == 99.5
+  })
+}
+
 test "a bad request is told why, and changes nothing" {
   with_server(() => {
     before = ask("status")

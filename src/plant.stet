@@ -1,21 +1,23 @@
 // The whole plant, which moves on one second at a time.
 //
 //     beds -> analyser -> tank -> wards
-//                 |
-//                vent
+//                 |                 ^
+//                vent            reserve
 import ./controller { Route }
-import ./gas { Flow, Gas, Vessel, percent }
+import ./gas { Amount, Flow, Gas, Vessel, percent }
 import ./generator { Generator }
+import ./reserve { Reserve, Side }
 
 const warm_up_seconds = 3600
 
 // What happened in one second.
-pub data Flows { demand: Flow, made: Flow, vented: Flow, to_wards: Gas }
+pub data Flows { demand: Flow, made: Flow, vented: Flow, from_reserve: Amount, to_wards: Gas }
 
 const no_flows = Flows {
   demand: 0,
   made: 0,
   vented: 0,
+  from_reserve: 0,
   to_wards: Gas { amount: 0, purity: 95 * percent },
 }
 
@@ -26,6 +28,7 @@ pub type Plant {
   pub readonly generator: Generator = Generator.new(),
   pub readonly route: Route = :tank,
   pub readonly tank: Vessel = Vessel.full(controller.tank_capacity, 95 * percent),
+  pub readonly reserve: Reserve = Reserve.new(),
   pub readonly last: Flows = no_flows,
 }
   // Gas below the purity limit never goes to the wards.
@@ -42,6 +45,10 @@ pub fn Plant.new() -> Plant {
 pub fn Plant.set_demand(edit self, demand: Flow) { @demand = demand }
 
 pub fn Plant.set_power(edit self, has_power: Bool) { @has_power = has_power }
+
+pub fn Plant.replace_bank(edit self, side: Side) { @reserve.replace(side) }
+
+spec fn Plant.stored(self) -> Int { @tank.gas.amount + @reserve.total() }
 
 // Returns how much gas was made, and how much of that was vented.
 fn Plant.generate(edit self) -> (Flow, Flow) {
@@ -67,11 +74,17 @@ fn Plant.step(edit self) {
   claim if @generator.purity < 90 * percent { @last.vented == @last.made }
 
   // No gas appears or vanishes.
-  claim @tank.gas.amount + @last.to_wards.amount + @last.vented == old @tank.gas.amount + @last.made
+  claim @stored() + @last.to_wards.amount + @last.vented == (old self).stored() + @last.made
+
+  // The wards never go short while a cylinder holds gas.
+  claim @last.demand == @demand and @last.to_wards.amount <= @demand
+  claim if @last.to_wards.amount < @demand { @reserve.total() == 0 }
 
   (made, vented) = @generate()
-  to_wards = @tank.release(controller.tank_share(@demand, @tank.gas.amount))
-  @last = Flows { demand: @demand, made, vented, to_wards }
+  from_tank = @tank.release(controller.tank_share(@demand, @tank.gas.amount))
+  from_reserve = @reserve.draw(@demand - from_tank.amount)
+  to_wards = from_tank.mixed_with(from_reserve)
+  @last = Flows { demand: @demand, made, vented, from_reserve: from_reserve.amount, to_wards }
   @seconds += 1
 }
 

@@ -36,7 +36,7 @@ test "a surge spoils the gas, which is vented until it's back to 92%" {
 test "the tank carries the wards for the first 42 minutes of a power cut" {
   var plant = Plant.new()
   plant.set_power(false)
-  expect plant.run_until(now => now.last.to_wards.amount < 200) == 42 * 60
+  expect plant.run_until(now => now.last.from_reserve > 0) == 42 * 60
   expect plant.tank_kpa() == 420 and plant.last.made == 0
 }
 
@@ -59,4 +59,15 @@ test "gas that a full tank has no room for is vented" {
   plant.step()
   expect plant.route == :tank and plant.tank_kpa() == 700
   expect plant.last.made == 150 and plant.last.vented == 150
+}
+
+test "in a power cut the wards keep their pressure for as long as the reserve was said to last" {
+  var plant = Plant.new()
+  plant.set_power(false)
+  plant.set_demand(each(200, 777, 10_000))
+  _ = plant.run_until(now => now.last.from_reserve > 0)
+  promised = 36 * (plant.reserve.hundredths_of_hours(plant.demand) else panic("there's a demand"))
+  expect promised < plant.run_until(now => now.ward_kpa() < 400) <= promised + 36
+  plant.step()
+  expect plant.ward_kpa() == 0
 }

@@ -23,6 +23,7 @@ fn Server.apply(edit self, order: Command) {
     :status => {}
     :demand(flow) => @plant.set_demand(flow)
     :power(is_on) => @plant.set_power(is_on)
+    :replace(side) => @plant.replace_bank(side)
     :advance(seconds) => @plant.advance(seconds)
   }
 }

@@ -2,9 +2,10 @@
 // rounded down, so gas that's just under the purity limit never reads as if it met it.
 import json { Json }
 import ./controller
-import ./gas { Purity, Vessel, percent }
+import ./gas { Gas, Purity, Vessel, litre, percent }
 import ./generator { Bed, Load, bed_capacity }
 import ./plant { Plant }
+import ./reserve { Bank, Side, bank_gas_per_kpa }
 
 pub type Hundredths = Decimal(2)
 
@@ -14,6 +15,7 @@ pub data Status is Json {
   wards: WardStatus,
   generator: GeneratorStatus,
   tank: TankStatus,
+  reserve: ReserveStatus,
 }
 
 pub data WardStatus {
@@ -40,7 +42,30 @@ pub data GeneratorStatus {
   resting_load_percent: Int,
 }
 
+pub data ReserveStatus {
+  hours: Hundredths?,  // none when there's no demand
+  flow_lpm: Int,
+  duty: Side,
+  a: BankStatus,
+  b: BankStatus,
+}
+
+pub ReserveStatus is Json { writes_null = true }
+
+pub data BankStatus {
+  litres: Int,
+  pressure_kpa: Int,
+  purity_percent: Hundredths?,  // none when it holds nothing
+  is_flagged_empty: Bool,
+}
+
+pub BankStatus is Json { writes_null = true }
+
 fn purity_percent(purity: Purity) -> Hundredths { Hundredths.units(purity * 100 / percent) }
+
+fn purity_if_any(gas: Gas) -> Hundredths? {
+  if gas.amount > 0 { purity_percent(gas.purity) } else { none }
+}
 
 fn load_percent(load: Load) -> Int { load * 100 / bed_capacity }
 
@@ -50,7 +75,7 @@ fn ward_status(plant: Plant) -> WardStatus {
     demand_lpm: plant.demand,
     flow_lpm: delivered.amount,
     pressure_kpa: controller.ward_kpa(plant.last.demand, delivered.amount),
-    purity_percent: if delivered.amount > 0 { purity_percent(delivered.purity) } else { none },
+    purity_percent: purity_if_any(delivered),
   }
 }
 
@@ -82,6 +107,25 @@ fn generator_status(plant: Plant) -> GeneratorStatus {
   }
 }
 
+fn bank_status(bank: Bank) -> BankStatus {
+  BankStatus {
+    litres: bank.amount() / litre,
+    pressure_kpa: bank.amount() / bank_gas_per_kpa,
+    purity_percent: purity_if_any(bank.cylinders.gas),
+    is_flagged_empty: bank.is_flagged,
+  }
+}
+
+fn reserve_status(plant: Plant) -> ReserveStatus {
+  ReserveStatus {
+    hours: plant.reserve.hundredths_of_hours(plant.demand).map(n => Hundredths.units(n)),
+    flow_lpm: plant.last.from_reserve,
+    duty: plant.reserve.duty,
+    a: bank_status(plant.reserve.a),
+    b: bank_status(plant.reserve.b),
+  }
+}
+
 pub fn Status.of(plant: Plant) -> Status {
   Status {
     seconds: plant.seconds,
@@ -89,5 +133,6 @@ pub fn Status.of(plant: Plant) -> Status {
     wards: ward_status(plant),
     generator: generator_status(plant),
     tank: tank_status(plant.tank),
+    reserve: reserve_status(plant),
   }
 }

@@ -1,0 +1,97 @@
+// Two banks of cylinders. One is on duty, and the other stands by.
+import ./gas { Amount, Flow, Gas, Purity, Vessel, litre, percent }
+
+// A bank is twenty cylinders of 40 litres, so each kPa of pressure is 8 litres of gas.
+pub const bank_gas_per_kpa = 8 * litre
+pub const bank_capacity: Amount = 15_000 * bank_gas_per_kpa
+
+const bought_purity: Purity = 995 * percent / 10
+
+pub type Side = a | b
+
+fn Side.other(self) -> Side {
+  if self == :a { :b } else { :a }
+}
+
+pub type Bank { pub readonly cylinders: Vessel, pub readonly is_flagged: Bool }
+  where cylinders.capacity == bank_capacity
+  // An empty bank is always flagged, and a full one never is.
+  claim if @cylinders.gas.amount == 0 { @is_flagged }
+  claim if @cylinders.gas.amount == bank_capacity { not @is_flagged }
+
+fn Bank.bought() -> Bank {
+  Bank { cylinders: Vessel.full(bank_capacity, bought_purity), is_flagged: false }
+}
+
+pub fn Bank.amount(self) -> Amount { @cylinders.gas.amount }
+
+// Gives as much as it can of what's wanted.
+fn Bank.draw(edit self, wanted: Flow) -> Gas {
+  drawn = @cylinders.release(min(wanted, @amount()))
+  if @cylinders.gas.amount == 0 { @is_flagged = true }
+  drawn
+}
+
+// A flag goes up only on an empty bank, and comes down only on a full one.
+pub spec fn keeps_flag(was: Bank, now: Bank) -> Bool {
+  now.is_flagged == was.is_flagged
+    or now.cylinders.gas.amount == if now.is_flagged { 0 } else { bank_capacity }
+}
+
+pub type Reserve {
+  pub readonly a: Bank = Bank.bought(),
+  pub readonly b: Bank = Bank.bought(),
+  pub readonly duty: Side = :a,
+}
+  // The reserve changes banks only when the other holds gas.
+  claim every method {
+    if @duty != old @duty { (old self).bank(@duty).amount() > 0 }
+  }
+
+  // An empty bank stays flagged until it's replaced or refilled.
+  claim every method { keeps_flag(old @a, @a) and keeps_flag(old @b, @b) }
+
+pub fn Reserve.new() -> Reserve { Reserve {} }
+
+pub fn Reserve.bank(self, side: Side) -> Bank {
+  if side == :a { @a } else { @b }
+}
+
+pub fn Reserve.total(self) -> Amount { @a.amount() + @b.amount() }
+
+fn Reserve.draw_from_duty(edit self, wanted: Flow) -> Gas {
+  if @duty == :a { @a.draw(wanted) } else { @b.draw(wanted) }
+}
+
+// Changes banks partway through the second if it has to, so that the wards see no gap.
+pub fn Reserve.draw(edit self, wanted: Flow) -> Gas {
+  claim result.amount == min(wanted, (old self).total())
+  claim @total() == (old self).total() - result.amount
+  claim result.purity >= 90 * percent
+
+  // It doesn't change banks until the one on duty is used up.
+  claim if @duty != old @duty { @bank(old @duty).amount() == 0 }
+
+  drawn = @draw_from_duty(wanted)
+  if drawn.amount == wanted or @bank(@duty.other()).amount() == 0 { return drawn }
+  @duty = @duty.other()
+  drawn.mixed_with(@draw_from_duty(wanted - drawn.amount))
+}
+
+// Swaps a bank for a full one from the supplier.
+pub fn Reserve.replace(edit self, side: Side) {
+  if side == :a { @a = Bank.bought() } else { @b = Bank.bought() }
+}
+
+// Returns how long the cylinders alone would meet this demand, in hundredths of an hour, or none if
+// there's no demand.
+pub fn Reserve.hundredths_of_hours(self, demand: Flow) -> Int? {
+  claim (result is none) == (demand == 0)
+
+  // It never promises a second that the gas doesn't cover, and is short by under 36 seconds.
+  claim if result is some(n) { demand * 36 * n <= @total() < demand * 36 * (n + 1) }
+
+  if demand == 0 { return none }
+  seconds = @total() / demand
+  seconds * 100 / 3600
+}

@@ -1,0 +1,34 @@
+fn Reserve.drain(edit self, amount: Int) {
+  for _ in 0..amount / 10_000 { _ = @draw(10_000) }
+  _ = @draw(amount % 10_000)
+}
+
+test "the standby bank takes over with no gap" {
+  var reserve = Reserve.new()
+  reserve.drain(bank_capacity - 30)
+  expect reserve.duty == :a and not reserve.a.is_flagged
+  expect reserve.draw(100).amount == 100
+  expect reserve.duty == :b and reserve.a.is_flagged and reserve.b.amount() == bank_capacity - 70
+}
+
+test "the reserve doesn't change to an empty bank" {
+  var reserve = Reserve.new()
+  reserve.drain(2 * bank_capacity - 30)
+  expect reserve.draw(100).amount == 30 and reserve.duty == :b
+  expect reserve.draw(100).amount == 0 and reserve.duty == :b
+  expect reserve.a.is_flagged and reserve.b.is_flagged
+}
+
+test "replacing a bank clears only its own flag, and it's used when gas is next wanted" {
+  var reserve = Reserve.new()
+  reserve.drain(2 * bank_capacity)
+  reserve.replace(:a)
+  expect not reserve.a.is_flagged and reserve.b.is_flagged and reserve.duty == :b
+  expect reserve.draw(100).amount == 100 and reserve.duty == :a
+}
+
+test "240,000 litres last 20 hours at 200 a minute" {
+  expect Reserve.new().hundredths_of_hours(200) == 2000
+  expect Reserve.new().hundredths_of_hours(600) == 666
+  expect Reserve.new().hundredths_of_hours(0) is none
+}
