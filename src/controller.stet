@@ -13,8 +13,15 @@ const tank_floor: Amount = 420 * tank_gas_per_kpa
 const max_generator_flow: Flow = 800
 const recovery_flow: Flow = 150
 
-// This is above the limit, so that the vent doesn't chatter.
-const resume_purity: Purity = 92 * percent
+// This is above the limit, so that the vent doesn't chatter, and filling stops before it opens.
+const good_purity: Purity = 92 * percent
+
+// Together these stay under the generator's rating, so the tank keeps rising while banks are
+// filled.
+const quiet_demand: Flow = 300
+pub const fill_flow: Flow = 100
+
+const fill_floor: Amount = 650 * tank_gas_per_kpa
 
 // Where the generator's gas goes.
 pub type Route = tank | vent
@@ -23,7 +30,7 @@ pub fn next_route(route: Route, purity: Purity) -> Route {
   claim if purity < 90 * percent { result == :vent }
   claim if purity >= 92 * percent { result == :tank }
 
-  if purity < purity_limit { :vent } else if purity >= resume_purity { :tank } else { route }
+  if purity < purity_limit { :vent } else if purity >= good_purity { :tank } else { route }
 }
 
 // The generator replaces what has left the tank. Only the wards' own demand can push it past its
@@ -37,6 +44,27 @@ pub fn generator_flow(route: Route, demand: Flow, tank_room: Amount) -> Flow {
 
 pub fn tank_share(demand: Flow, in_tank: Amount) -> Flow {
   min(demand, max(in_tank - tank_floor, 0))
+}
+
+// Whether the compressor runs, and if not, the first reason why.
+pub type Compressor = filling | no_power | banks_full | wards_busy | low_purity | tank_low
+
+// `in_tank` is what's left once the wards have had their share.
+pub data Readings {
+  has_power: Bool,
+  demand: Flow,
+  purity: Purity,
+  in_tank: Amount,
+  reserve_room: Amount,
+}
+
+pub fn compressor_state(readings: Readings) -> Compressor {
+  if not readings.has_power { return :no_power }
+  if readings.reserve_room == 0 { return :banks_full }
+  if readings.demand > quiet_demand { return :wards_busy }
+  if readings.purity < good_purity { return :low_purity }
+  if readings.in_tank < fill_floor { return :tank_low }
+  :filling
 }
 
 // Pressure sags in step with the share of the demand that isn't met.

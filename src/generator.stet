@@ -21,6 +21,7 @@ const stale_lag = 300
 pub type Load = Int where 0 <= it <= bed_capacity
 
 pub type Seconds = Int where 0 <= it <= longest_turn
+pub type TurnLength = Int where shortest_turn <= it <= longest_turn
 pub type Bed = left | right
 
 pub type Generator {
@@ -28,13 +29,13 @@ pub type Generator {
   pub readonly working_load: Load = 0,
   pub readonly resting_load: Load = 0,
   pub readonly turn_elapsed: Seconds = 0,
-  pub readonly turn_length: Seconds = longest_turn,
+  pub readonly turn_length: TurnLength = longest_turn,
   pub readonly purity: Purity = best_purity,  // at the outlet, where the analyser reads it
 }
 
 pub fn Generator.new() -> Generator { Generator {} }
 
-fn turn_length_at(flow: Flow) -> Seconds {
+fn turn_length_at(flow: Flow) -> TurnLength {
   longest_turn - (longest_turn - shortest_turn) * min(flow, rated_flow) / rated_flow
 }
 
@@ -61,7 +62,10 @@ pub fn Generator.run(edit self, flow: Flow) {
   @working_load = min(@working_load + flow, bed_capacity)
   @resting_load = @resting_load * (purge_lag - 1) / purge_lag
   @purity = drift(@purity, toward: bed_purity(@working_load), lag: outlet_lag)
-  @turn_length = turn_length_at(flow)
+
+  // A turn can be cut short but never extended, since the bed may already be nearly spent.
+  due = turn_length_at(flow)
+  @turn_length = if @turn_elapsed == 0 { due } else { min(@turn_length, due) }
   if @turn_elapsed + 1 < @turn_length { @turn_elapsed += 1 } else { @swap_beds() }
 }
 

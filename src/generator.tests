@@ -41,3 +41,13 @@ test "a generator with no power goes stale, and recovers when it runs" {
   for _ in 0..600 { generator.run(200) }
   expect (generator.purity - settled_purity(200)).abs() < percent / 10
 }
+
+test "a drop in the flow doesn't spoil the gas, wherever in a turn it comes" {
+  var generator = Generator.new()
+  for _ in 0..1200 + each(0..30) { generator.run(rated_flow) }
+  flow = each(0, 150, 300, 450)
+  for _ in 0..300 {
+    generator.run(flow)
+    expect generator.purity >= 92 * percent
+  }
+}

@@ -85,6 +85,22 @@ test "a day without power empties both banks, and a delivery brings the wards ba
   })
 }
 
+test "the compressor refills an emptied bank in quiet hours" {
+  with_server(() => {
+    for request in ["power off", "advance 43200", "power on", "demand 450"] { _ = ask(request) }
+    busy = ask("advance 14400")
+    expect busy.compressor.state == :wards_busy and busy.reserve.a.litres == 0
+
+    _ = ask("demand 150")
+    quiet = ask("advance 3600")
+    expect quiet.compressor.state == :filling and quiet.compressor.flow_lpm == 100
+    expect quiet.reserve.a.litres == 6000 and quiet.reserve.a.is_flagged_empty
+
+    full = ask("advance 68400").reserve.a
+    expect full.pressure_kpa == 15_000 and not full.is_flagged_empty
+  })
+}
+
 test "a bad request is told why, and changes nothing" {
   with_server(() => {
     before = ask("status")

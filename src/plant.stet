@@ -1,9 +1,9 @@
 // The whole plant, which moves on one second at a time.
 //
-//     beds -> analyser -> tank -> wards
-//                 |                 ^
-//                vent            reserve
-import ./controller { Route }
+//     beds -> analyser -> tank ------> wards
+//                 |        |             ^
+//                vent  compressor -> reserve
+import ./controller { Compressor, Readings, Route }
 import ./gas { Amount, Flow, Gas, Vessel, percent }
 import ./generator { Generator }
 import ./reserve { Reserve, Side }
@@ -11,13 +11,21 @@ import ./reserve { Reserve, Side }
 const warm_up_seconds = 3600
 
 // What happened in one second.
-pub data Flows { demand: Flow, made: Flow, vented: Flow, from_reserve: Amount, to_wards: Gas }
+pub data Flows {
+  demand: Flow,
+  made: Flow,
+  vented: Flow,
+  from_reserve: Amount,
+  filled: Flow,
+  to_wards: Gas,
+}
 
 const no_flows = Flows {
   demand: 0,
   made: 0,
   vented: 0,
   from_reserve: 0,
+  filled: 0,
   to_wards: Gas { amount: 0, purity: 95 * percent },
 }
 
@@ -29,6 +37,7 @@ pub type Plant {
   pub readonly route: Route = :tank,
   pub readonly tank: Vessel = Vessel.full(controller.tank_capacity, 95 * percent),
   pub readonly reserve: Reserve = Reserve.new(),
+  pub readonly compressor: Compressor = :banks_full,
   pub readonly last: Flows = no_flows,
 }
   // Gas below the purity limit never goes to the wards.
@@ -68,6 +77,22 @@ fn Plant.generate(edit self) -> (Flow, Flow) {
   (flow, flow - stored)
 }
 
+// Returns how much gas went into the cylinders.
+fn Plant.fill_cylinders(edit self) -> Flow {
+  @compressor = controller.compressor_state(Readings {
+    has_power: @has_power,
+    demand: @demand,
+    purity: @generator.purity,
+    in_tank: @tank.gas.amount,
+    reserve_room: @reserve.room(),
+  })
+
+  if @compressor != :filling { return 0 }
+  filled = min(controller.fill_flow, @reserve.room())
+  @reserve.fill(@tank.release(filled))
+  filled
+}
+
 // Simulates one second.
 fn Plant.step(edit self) {
   // Weak gas is vented, all of it.
@@ -80,11 +105,32 @@ fn Plant.step(edit self) {
   claim @last.demand == @demand and @last.to_wards.amount <= @demand
   claim if @last.to_wards.amount < @demand { @reserve.total() == 0 }
 
+  // Filling stops before ward pressure can suffer. The tank has met the whole demand, and could go
+  // on doing so for twenty minutes without dropping below 420 kPa, even if the power failed now.
+  claim @reserve.total() == (old self).reserve.total() + @last.filled - @last.from_reserve
+  claim if @last.filled > 0 {
+    @last.to_wards.amount == @demand
+      and @last.from_reserve == 0
+      and @tank.gas.amount - 20 * 60 * @demand >= 420 * controller.tank_gas_per_kpa
+  }
+
+  // Filling needs power and a quiet hour.
+  claim if @last.filled > 0 { @has_power and @demand <= 300 }
+
   (made, vented) = @generate()
   from_tank = @tank.release(controller.tank_share(@demand, @tank.gas.amount))
   from_reserve = @reserve.draw(@demand - from_tank.amount)
   to_wards = from_tank.mixed_with(from_reserve)
-  @last = Flows { demand: @demand, made, vented, from_reserve: from_reserve.amount, to_wards }
+  filled = @fill_cylinders()
+  @last = Flows {
+    demand: @demand,
+    made,
+    vented,
+    from_reserve: from_reserve.amount,
+    filled,
+    to_wards,
+  }
+
   @seconds += 1
 }
 

@@ -46,7 +46,11 @@ test "after a long power cut the generator vents for some minutes, and then refi
   plant.advance(3600)
   plant.set_power(true)
   expect 120 < plant.run_until(now => now.route == :tank) < 300
-  expect plant.run_until(now => now.tank_kpa() >= 699) < 1800
+
+  // The tank gains 10 kPa a minute, and two thirds of that once the compressor has started, which
+  // it does in the second that the tank would reach 650.
+  expect plant.run_until(now => now.tank_kpa() >= 650) == 23 * 60 + 1
+  expect plant.run_until(now => now.tank_kpa() >= 698) == 432
 }
 
 test "gas that a full tank has no room for is vented" {
@@ -70,4 +74,40 @@ test "in a power cut the wards keep their pressure for as long as the reserve wa
   expect promised < plant.run_until(now => now.ward_kpa() < 400) <= promised + 36
   plant.step()
   expect plant.ward_kpa() == 0
+}
+
+// Returns a plant whose power has just come back, after a cut that emptied bank a.
+fn after_power_cut() -> Plant {
+  var plant = Plant.new()
+  plant.set_power(false)
+  plant.advance(12 * 3600)
+  plant.set_power(true)
+  plant
+}
+
+test "after a power cut, filling waits for good gas and then for the tank" {
+  var plant = after_power_cut()
+  var states: List<Compressor> = [plant.compressor]
+  for _ in 0..24 * 3600 {
+    plant.step()
+    states.push(plant.compressor)
+  }
+
+  states.dedup()
+  expect states == [:no_power, :low_purity, :tank_low, :filling, :banks_full]
+  expect plant.reserve.room() == 0 and not plant.reserve.a.is_flagged
+}
+
+test "filling runs steadily at the top of the quiet range, and stops the second that it's passed" {
+  var plant = after_power_cut()
+  plant.set_demand(300)
+  _ = plant.run_until(now => now.compressor == :filling)
+  for _ in 0..3600 {
+    plant.step()
+    expect plant.last.filled == 100 and plant.last.vented == 0 and plant.ward_kpa() == 400
+  }
+
+  plant.set_demand(301)
+  plant.step()
+  expect plant.compressor == :wards_busy and plant.last.filled == 0
 }

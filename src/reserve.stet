@@ -32,6 +32,16 @@ fn Bank.draw(edit self, wanted: Flow) -> Gas {
   drawn
 }
 
+// Takes as much as it has room for, and returns the rest.
+fn Bank.fill(edit self, gas: Gas) -> Gas {
+  proved require gas.purity >= 90 * percent
+
+  taken = min(gas.amount, @cylinders.room())
+  @cylinders.add(Gas { ..gas, amount: taken })
+  if @cylinders.room() == 0 { @is_flagged = false }
+  Gas { ..gas, amount: gas.amount - taken }
+}
+
 // A flag goes up only on an empty bank, and comes down only on a full one.
 pub spec fn keeps_flag(was: Bank, now: Bank) -> Bool {
   now.is_flagged == was.is_flagged
@@ -59,6 +69,8 @@ pub fn Reserve.bank(self, side: Side) -> Bank {
 
 pub fn Reserve.total(self) -> Amount { @a.amount() + @b.amount() }
 
+pub fn Reserve.room(self) -> Amount { 2 * bank_capacity - @total() }
+
 fn Reserve.draw_from_duty(edit self, wanted: Flow) -> Gas {
   if @duty == :a { @a.draw(wanted) } else { @b.draw(wanted) }
 }
@@ -76,6 +88,15 @@ pub fn Reserve.draw(edit self, wanted: Flow) -> Gas {
   if drawn.amount == wanted or @bank(@duty.other()).amount() == 0 { return drawn }
   @duty = @duty.other()
   drawn.mixed_with(@draw_from_duty(wanted - drawn.amount))
+}
+
+// The standby bank is filled first, since it's the one that ran out.
+pub fn Reserve.fill(edit self, gas: Gas) {
+  require gas.amount <= @room()
+  proved require gas.purity >= 90 * percent
+  claim @total() == (old self).total() + gas.amount
+
+  _ = if @duty == :a { @a.fill(@b.fill(gas)) } else { @b.fill(@a.fill(gas)) }
 }
 
 // Swaps a bank for a full one from the supplier.

@@ -27,6 +27,23 @@ test "replacing a bank clears only its own flag, and it's used when gas is next 
   expect reserve.draw(100).amount == 100 and reserve.duty == :a
 }
 
+test "the standby bank is filled first, and stays flagged until it's full" {
+  var reserve = Reserve.new()
+  reserve.drain(bank_capacity + 500)
+  reserve.fill(Gas { amount: bank_capacity - 1, purity: 93 * percent })
+  expect reserve.a.is_flagged and reserve.b.amount() == bank_capacity - 500
+  reserve.fill(Gas { amount: 101, purity: 93 * percent })
+  expect not reserve.a.is_flagged and reserve.b.amount() == bank_capacity - 400
+}
+
+test "a partly filled bank is used if it's needed, and keeps its flag" {
+  var reserve = Reserve.new()
+  reserve.drain(2 * bank_capacity)
+  reserve.fill(Gas { amount: 500, purity: 93 * percent })
+  expect reserve.draw(100) == Gas { amount: 100, purity: 93 * percent }
+  expect reserve.duty == :a and reserve.a.is_flagged
+}
+
 test "240,000 litres last 20 hours at 200 a minute" {
   expect Reserve.new().hundredths_of_hours(200) == 2000
   expect Reserve.new().hundredths_of_hours(600) == 666

@@ -15,6 +15,7 @@ pub data Status is Json {
   wards: WardStatus,
   generator: GeneratorStatus,
   tank: TankStatus,
+  compressor: CompressorStatus,
   reserve: ReserveStatus,
 }
 
@@ -28,6 +29,7 @@ pub data WardStatus {
 pub WardStatus is Json { writes_null = true }
 
 pub data TankStatus { pressure_kpa: Int, purity_percent: Hundredths }
+pub data CompressorStatus { state: controller.Compressor, flow_lpm: Int }
 pub type GeneratorState = supplying | venting | stopped
 
 pub data GeneratorStatus {
@@ -133,6 +135,7 @@ pub fn Status.of(plant: Plant) -> Status {
     wards: ward_status(plant),
     generator: generator_status(plant),
     tank: tank_status(plant.tank),
+    compressor: CompressorStatus { state: plant.compressor, flow_lpm: plant.last.filled },
     reserve: reserve_status(plant),
   }
 }
