@@ -2,7 +2,7 @@
 import json
 import server/scenarios { checkpoint, send_sigterm, udp_connect_to, write_bytes }
 import ./server { Reply }
-import ./status { Status }
+import ./status { Status, Totals }
 
 with scenarios
 
@@ -98,6 +98,24 @@ test "the compressor refills an emptied bank in quiet hours" {
 
     full = ask("advance 68400").reserve.a
     expect full.pressure_kpa == 15_000 and not full.is_flagged_empty
+  })
+}
+
+test "the totals show what happened between two polls" {
+  with_server(() => {
+    _ = ask("power off")
+    cut = ask("advance 86400")
+    expect cut.alarms.first() == :low_ward_pressure
+
+    // The tank had 8,396 litres to give, and the banks 240,000.
+    expect cut.total_litres
+      == Totals { made: 0, vented: 0, filled: 0, delivered: 248_396, unmet: 39_603 }
+
+    for request in ["demand 0", "power on"] { _ = ask(request) }
+    refilled = ask("advance 172800")
+    expect refilled.alarms.is_empty()
+    Totals { made, vented, filled, .. } = refilled.total_litres
+    expect filled == 240_000 and vented > 0 and made == vented + 240_000 + 8400
   })
 }
 

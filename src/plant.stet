@@ -6,6 +6,7 @@
 import ./controller { Compressor, Readings, Route }
 import ./gas { Amount, Flow, Gas, Vessel, percent }
 import ./generator { Generator }
+import ./meters { Meters }
 import ./reserve { Reserve, Side }
 
 const warm_up_seconds = 3600
@@ -39,6 +40,7 @@ pub type Plant {
   pub readonly reserve: Reserve = Reserve.new(),
   pub readonly compressor: Compressor = :banks_full,
   pub readonly last: Flows = no_flows,
+  pub readonly meters: Meters = Meters {},
 }
   // Gas below the purity limit never goes to the wards.
   claim @last.to_wards.purity >= 90 * percent
@@ -47,8 +49,7 @@ pub type Plant {
 pub fn Plant.new() -> Plant {
   var plant = Plant {}
   plant.advance(warm_up_seconds)
-  plant.seconds = 0
-  plant
+  Plant { ..plant, seconds: 0, meters: Meters {} }
 }
 
 pub fn Plant.set_demand(edit self, demand: Flow) { @demand = demand }
@@ -131,6 +132,11 @@ fn Plant.step(edit self) {
     to_wards,
   }
 
+  @meters.made.add(made)
+  @meters.vented.add(vented)
+  @meters.filled.add(filled)
+  @meters.delivered.add(to_wards.amount)
+  @meters.unmet.add(@demand - to_wards.amount)
   @seconds += 1
 }
 

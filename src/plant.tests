@@ -111,3 +111,39 @@ test "filling runs steadily at the top of the quiet range, and stops the second 
   plant.step()
   expect plant.compressor == :wards_busy and plant.last.filled == 0
 }
+
+type Event = demand(Flow) | quiet(u8) | power(Bool) | replace(Side) | wait(Minutes)
+type Minutes = Int where 0 <= it <= 30
+
+// Watches the plant from outside for one second, without trusting what it says about its flows.
+fn Plant.step_and_check(edit self) {
+  was = copy self
+  @step()
+  for side in Side.all {
+    before = was.reserve.bank(side)
+    after = @reserve.bank(side)
+    is_full = after.amount() == reserve.bank_capacity
+    expect after.is_flagged == (after.amount() == 0 or (before.is_flagged and not is_full))
+    if after.amount() > before.amount() { expect @ward_kpa() == 400 and @tank_kpa() >= 649 }
+  }
+
+  if @reserve.duty != was.reserve.duty { expect was.reserve.bank(@reserve.duty).amount() > 0 }
+  if @tank.gas.amount > was.tank.gas.amount { expect @generator.purity >= 90 * percent }
+  if @ward_kpa() < 400 { expect @reserve.total() == 0 and @tank_kpa() == 420 }
+}
+
+// A start with little in the banks lets a short run reach changeovers and shortfalls.
+test "the rules hold through any bad day" (minutes_drained: Minutes, events: List<Event>) {
+  var plant = Plant.new()
+  plant.set_demand(10_000)
+  plant.advance(60 * minutes_drained)
+  for event in events {
+    match event {
+      :demand(flow) => plant.set_demand(flow)
+      :quiet(flow) => plant.set_demand(flow)
+      :power(is_on) => plant.set_power(is_on)
+      :replace(side) => plant.replace_bank(side)
+      :wait(minutes) => for _ in 0..60 * minutes { plant.step_and_check() }
+    }
+  }
+}

@@ -1,9 +1,11 @@
 // What callers are told about the plant, in the units that a dashboard shows. Every figure is
 // rounded down, so gas that's just under the purity limit never reads as if it met it.
 import json { Json }
+import ./alarms { Alarm }
 import ./controller
 import ./gas { Gas, Purity, Vessel, litre, percent }
 import ./generator { Bed, Load, bed_capacity }
+import ./meters { Meters }
 import ./plant { Plant }
 import ./reserve { Bank, Side, bank_gas_per_kpa }
 
@@ -12,11 +14,13 @@ pub type Hundredths = Decimal(2)
 pub data Status is Json {
   seconds: Int,
   has_power: Bool,
+  alarms: List<Alarm>,
   wards: WardStatus,
   generator: GeneratorStatus,
   tank: TankStatus,
   compressor: CompressorStatus,
   reserve: ReserveStatus,
+  total_litres: Totals,
 }
 
 pub data WardStatus {
@@ -62,6 +66,8 @@ pub data BankStatus {
 }
 
 pub BankStatus is Json { writes_null = true }
+
+pub data Totals { made: Int, vented: Int, filled: Int, delivered: Int, unmet: Int }
 
 fn purity_percent(purity: Purity) -> Hundredths { Hundredths.units(purity * 100 / percent) }
 
@@ -128,14 +134,26 @@ fn reserve_status(plant: Plant) -> ReserveStatus {
   }
 }
 
+fn totals(meters: Meters) -> Totals {
+  Totals {
+    made: meters.made.total / litre,
+    vented: meters.vented.total / litre,
+    filled: meters.filled.total / litre,
+    delivered: meters.delivered.total / litre,
+    unmet: meters.unmet.total / litre,
+  }
+}
+
 pub fn Status.of(plant: Plant) -> Status {
   Status {
     seconds: plant.seconds,
     has_power: plant.has_power,
+    alarms: alarms.raised(plant),
     wards: ward_status(plant),
     generator: generator_status(plant),
     tank: tank_status(plant.tank),
     compressor: CompressorStatus { state: plant.compressor, flow_lpm: plant.last.filled },
     reserve: reserve_status(plant),
+    total_litres: totals(plant.meters),
   }
 }
