@@ -6,15 +6,23 @@ import ./reserve { Side }
 pub const max_advance = 7 * 24 * 3600
 
 pub type Advance = Int where 0 <= it <= max_advance
-pub type Command = status | demand(Flow) | power(is_on: Bool) | replace(Side) | advance(Advance)
+
+pub type Command =
+  | status
+  | demand(Flow)
+  | power(is_on: Bool)
+  | replace(Side)
+  | advance(Advance)
+  | reset
 
 pub table Refusal | message: Str {
-  unknown_command | "the commands are status, demand, power, replace and advance"
+  unknown_command | "the commands are status, demand, power, replace, advance and reset"
   bad_status      | "status takes nothing after it"
   bad_demand      | "demand takes a whole number of litres a minute, from 0 to {max_flow}"
   bad_power       | "power takes on or off"
   bad_replace     | "replace takes a or b"
   bad_advance     | "advance takes a whole number of seconds, from 0 to {max_advance}"
+  bad_reset       | "reset takes nothing after it"
 }
 
 pub fn parse(words: [Str]) -> Command fails Refusal {
@@ -32,6 +40,8 @@ pub fn parse(words: [Str]) -> Command fails Refusal {
     ["advance", number] if number.parse_digits(10) is some(n) and Advance.of(n) is some(seconds) =>
       :advance(seconds)
     ["advance", ..] => fail :bad_advance
+    ["reset"] => :reset
+    ["reset", ..] => fail :bad_reset
     else => fail :unknown_command
   }
 }

@@ -23,5 +23,6 @@ test "an advance is at most a week" {
   expect parse_line("advance {each("", "-1", "604801", "1h")}") fails :bad_advance
 }
 
+expect parse_line("reset a") fails :bad_reset
 expect parse_line("status now") fails :bad_status
 expect parse_line(each("", "open")) fails :unknown_command

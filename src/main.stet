@@ -1,4 +1,4 @@
-// oxygen-plant --port PORT
+// oxygen-plant --port PORT [--speed N]
 //
 // Simulates a hospital's oxygen plant, and answers requests about it over UDP.
 //
@@ -11,6 +11,7 @@ import io
 import net
 import serving
 import tasks
+import ./pace { Speed }
 import ./server { Server }
 
 const host: Host = "127.0.0.1"
@@ -18,33 +19,38 @@ const max_datagram_size = 512
 
 // Simulates a hospital's oxygen plant.
 data Options is cli.Cli {
-  port: net.Port,  // the UDP port to listen at, on this machine
+  port: net.Port,    // the UDP port to listen at, on this machine
+  speed: Speed = 1,  // simulated seconds for each real one, or 0 to move only when told
 }
 
 // One task owns the plant, so requests take effect one at a time, in the order that they arrive.
 // Returns when it's canceled or the socket fails.
-fn serve(socket: net.Socket) {
-  var server = Server.new()
-  loop {
+fn serve(socket: net.Socket, speed: Speed) {
+  var server = Server.new(speed, Clock.monotonic())
+  while not tasks.is_canceled() {
     var datagram = List<u8>()
-    match Udp.receive(socket, edit datagram, max_datagram_size) {
+
+    // Waking each second keeps work from piling up for the first caller after a quiet spell.
+    received = tasks.limit_waits(1s, () => Udp.receive(socket, edit datagram, max_datagram_size))
+    server.catch_up(Clock.monotonic())
+    match received {
       :ok(_, sender) => if server.reply_to(datagram) is some(reply) {
         _ = Udp.reply(socket, sender, reply)  // A caller that gets no reply asks again.
       }
-      :refused | :timed_out => {}
-      :closed | :canceled | :malformed => return
+      :refused | :timed_out | :canceled => {}
+      :closed | :malformed => return
     }
   }
 }
 
 fn main() -> u8 {
-  Options { port } = cli.read<Options>("oxygen-plant") catch e { return cli.report(e) }
+  Options { port, speed } = cli.read<Options>("oxygen-plant") catch e { return cli.report(e) }
   _serving = serving.begin()
   socket = net.listen_udp(host, port) catch e { return io.report(1, "oxygen-plant: {e}") }
   Console.line("ready")
   was_told_to_stop = tasks.cancel_when(
     () => {
-      serve(socket)
+      serve(socket, speed)
       tasks.is_canceled()
     },
     () => { _ = Signal.wait_for_term() },

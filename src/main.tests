@@ -1,6 +1,6 @@
 // These tests run the real main on a simulated network and clock.
 import json
-import server/scenarios { checkpoint, send_sigterm, udp_connect_to, write_bytes }
+import server/scenarios { checkpoint, send_sigterm, udp_connect_to, wait, write_bytes }
 import ./server { Reply }
 import ./status { Status, Totals }
 
@@ -8,8 +8,10 @@ with scenarios
 
 const callers: List<Text> = ["ann", "bob", "cat"]
 
-fn with_server(scenario: fn()) {
-  scenarios.run(main, settings: ["--port", "8090"], () => {
+fn with_server(scenario: fn()) { with_speed("0", scenario) }
+
+fn with_speed(speed: Str, scenario: fn()) {
+  scenarios.run(main, settings: ["--port", "8090", "--speed", speed], () => {
     for caller in callers { udp_connect_to(caller, 8090) }
     scenario()
   })
@@ -116,6 +118,28 @@ test "the totals show what happened between two polls" {
     expect refilled.alarms.is_empty()
     Totals { made, vented, filled, .. } = refilled.total_litres
     expect filled == 240_000 and vented > 0 and made == vented + 240_000 + 8400
+  })
+}
+
+test "the plant runs on while nobody calls, at the speed that was chosen" {
+  speed = each(0, 1, 60)
+  with_speed("{speed}", () => {
+    since = checkpoint()
+    start = ask("power off").seconds
+    wait(100s - Duration.from_ms(checkpoint().at - since.at))
+    seen = ask("status")
+    expect seen.seconds - start == 100 * speed
+    expect seen.total_litres.delivered == seen.seconds * 200 / 60
+  })
+}
+
+test "a reset starts the same day again" {
+  with_server(() => {
+    fresh = ask("status")
+    first = ask("advance 1000")
+    for request in ["demand 900", "power off", "advance 86400"] { _ = ask(request) }
+    expect ask("reset") == fresh
+    expect ask("advance 1000") == first
   })
 }
 

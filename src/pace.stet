@@ -1,0 +1,18 @@
+// Works out how much simulated time is due as real time passes.
+
+// Simulated seconds for each real one. At 0, time moves only when a caller advances it.
+pub type Speed = Int where 0 <= it <= 86_400
+
+pub type Pace { speed: Speed, checked_at: MonotonicTime, owed: Duration = 0s }
+
+pub fn Pace.new(speed: Speed, now: MonotonicTime) -> Pace { Pace { speed, checked_at: now } }
+
+// Returns the whole seconds that are due, up to `at_most`. The rest are kept for the next call, so
+// the speed doesn't depend on how often this is called.
+pub fn Pace.take_seconds(edit self, now: MonotonicTime, at_most: Int) -> Int {
+  @owed += (now - @checked_at) * @speed
+  @checked_at = now
+  seconds = min(@owed.seconds(), at_most)
+  @owed -= Duration.from_seconds(seconds)
+  seconds
+}
