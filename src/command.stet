@@ -1,4 +1,4 @@
-// Reads the commands that callers send.
+// Reads the requests that callers send, such as `demand 450` or `#17 advance 60`.
 import ./gas { Flow, max_flow }
 import ./reserve { Side }
 
@@ -25,7 +25,7 @@ pub table Refusal | message: Str {
   bad_reset       | "reset takes nothing after it"
 }
 
-pub fn parse(words: [Str]) -> Command fails Refusal {
+fn parse(words: [Str]) -> Command fails Refusal {
   match words {
     ["status"] => :status
     ["status", ..] => fail :bad_status
@@ -45,3 +45,17 @@ pub fn parse(words: [Str]) -> Command fails Refusal {
     else => fail :unknown_command
   }
 }
+
+// The caller chooses the id, and the reply carries it back.
+pub type Request { pub readonly id: Text?, words: List<Str> }
+
+// Returns none for a datagram that isn't a request. A reply never looks like one, so two servers
+// can't be made to answer each other forever.
+pub fn Request.read(datagram: [u8]) -> Request? {
+  words = (try datagram.utf8()).words().list()
+  first = try words.first()
+  if first.strip_prefix("#") is some(id) { return Request { id, words: words[1..] } }
+  if (try first.get(0)).is_letter() { Request { id: none, words } } else { none }
+}
+
+pub fn Request.command(self) -> Command fails Refusal { parse(@words) }

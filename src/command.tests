@@ -26,3 +26,9 @@ test "an advance is at most a week" {
 expect parse_line("reset a") fails :bad_reset
 expect parse_line("status now") fails :bad_status
 expect parse_line(each("", "open")) fails :unknown_command
+
+test "a request may begin with an id" {
+  request = Request.read(" #x-1  power off\r\n") else panic("that's a request")
+  expect request.id == "x-1" and request.command() == :power(false)
+  expect (Request.read("#7") else panic("that's a request")).command() fails :unknown_command
+}

@@ -32,9 +32,10 @@ fn serve(socket: net.Socket, speed: Speed) {
 
     // Waking each second keeps work from piling up for the first caller after a quiet spell.
     received = tasks.limit_waits(1s, () => Udp.receive(socket, edit datagram, max_datagram_size))
-    server.catch_up(Clock.monotonic())
+    now = Clock.monotonic()
+    server.catch_up(now)
     match received {
-      :ok(_, sender) => if server.reply_to(datagram) is some(reply) {
+      :ok(_, sender) => if server.reply_to(sender, datagram, now) is some(reply) {
         _ = Udp.reply(socket, sender, reply)  // A caller that gets no reply asks again.
       }
       :refused | :timed_out | :canceled => {}

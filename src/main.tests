@@ -1,5 +1,6 @@
 // These tests run the real main on a simulated network and clock.
 import json
+import tasks
 import server/scenarios { checkpoint, send_sigterm, udp_connect_to, wait, write_bytes }
 import ./server { Reply }
 import ./status { Status, Totals }
@@ -140,6 +141,63 @@ test "a reset starts the same day again" {
     for request in ["demand 900", "power off", "advance 86400"] { _ = ask(request) }
     expect ask("reset") == fresh
     expect ask("advance 1000") == first
+  })
+}
+
+test "a reply carries its request's id" {
+  with_server(() => {
+    expect send("#7 status").starts_with(`{"id":"7","status":{`)
+    expect send(`#"x power`) == `{"id":"\"x","error":"power takes on or off"}` + "\n"
+  })
+}
+
+test "a change with an id happens once, even if a copy comes after later changes" {
+  with_server(() => {
+    first = send("#1 advance 60")
+    _ = ask("#2 power off")
+    _ = ask("#3 power on")
+    expect send("#1 advance 60") == first
+    _ = ask("#2 power off")
+    seen = ask("status")
+    expect seen.seconds == 60 and seen.has_power
+  })
+}
+
+test "only the same change, from the same caller and within a minute, is a repeat" {
+  with_server(() => {
+    expect ask("#1 status").seconds == 0
+    expect ask("#1 advance 1").seconds == 1
+    expect ask("#1 advance 1", caller: "bob").seconds == 2
+    expect ask("#1 advance 10").seconds == 12
+    expect ask("#1 status").seconds == 12
+    wait(58s)
+    expect ask("#1 advance 1").seconds == 1
+    wait(2s)
+    expect ask("#1 advance 1").seconds == 13
+    expect (ask("advance 1").seconds, ask("advance 1").seconds) == (14, 15)
+  })
+}
+
+test "callers that act at once each have their change made once" {
+  with_server(() => {
+    seen = simulate(only: [], () => tasks.map(callers, caller => {
+      first = ask("#1 advance 10", caller).seconds
+      expect ask("#1 advance 10", caller).seconds == first
+      first
+    }))
+
+    expect seen.sorted() == [10, 20, 30] and ask("status").seconds == 30
+  })
+}
+
+test "no datagram stops the server" (datagrams: List<List<u8>>) {
+  with_server(() => {
+    for datagram in datagrams {
+      _ = send(datagram)
+      _ = send(concat(["#", datagram]))
+    }
+
+    expect ask("reset").seconds == 0
   })
 }
 

@@ -1,17 +1,29 @@
 // Turns each datagram into a change to the plant and a reply.
 import json { Json }
-import ./command { Command, max_advance }
+import lru { Lru }
+import net
+import ./command { Command, Request, max_advance }
 import ./pace { Pace, Speed }
 import ./plant { Plant }
 import ./status { Status }
 
-// A reply has either a status or an error.
-pub data Reply is Json { status: Status? = none, error: Text? = none }
+const remember_for = 1m
+const max_remembered = 10_000
 
-pub type Server { plant: Plant, pace: Pace }
+// A reply has either a status or an error.
+pub data Reply is Json { id: Text? = none, status: Status? = none, error: Text? = none }
+
+// A change that a caller gave an id. Datagrams can be lost or duplicated, so it may come again.
+data Change { sender: net.Peer, id: Text, order: Command }
+
+pub type Server { plant: Plant, pace: Pace, replies: Lru<Change, Text> }
 
 pub fn Server.new(speed: Speed, now: MonotonicTime) -> Server {
-  Server { plant: Plant.new(), pace: Pace.new(speed, now) }
+  Server {
+    plant: Plant.new(),
+    pace: Pace.new(speed, now),
+    replies: Lru.new(max_entries: max_remembered, max_weight: max_remembered),
+  }
 }
 
 // Call this before each request, so that a change doesn't reach back into time that has passed.
@@ -19,14 +31,9 @@ pub fn Server.catch_up(edit self, now: MonotonicTime) {
   @plant.advance(@pace.take_seconds(now, at_most: max_advance))
 }
 
-// Returns none for a datagram that isn't a request. A reply never looks like one, so two servers
-// can't be made to answer each other forever.
-fn request_words(datagram: [u8]) -> List<Str>? {
-  text = (try datagram.utf8()).trim()
-  if (try text.get(0)).is_letter() { text.words().list() } else { none }
-}
+fn Reply.line(self) -> Text { "{json.encode(self)}\n" }
 
-fn Server.apply(edit self, order: Command) {
+fn Server.carry_out(edit self, order: Command, id: Text?) -> Text {
   match order {
     :status => {}
     :demand(flow) => @plant.set_demand(flow)
@@ -35,13 +42,28 @@ fn Server.apply(edit self, order: Command) {
     :advance(seconds) => @plant.advance(seconds)
     :reset => @plant = Plant.new()
   }
+
+  Reply { id, status: Status.of(@plant) }.line()
 }
 
-pub fn Server.reply_to(edit self, datagram: [u8]) -> Text? {
-  order = command.parse(try request_words(datagram)) catch refusal {
-    return "{json.encode(Reply { error: refusal.message })}\n"
+// A repeat gets the reply that the first one got.
+fn Server.carry_out_once(edit self, change: Change, now: MonotonicTime) -> Text {
+  if @replies.get(change, now) is some(reply) { return reply }
+  reply = @carry_out(change.order, change.id)
+  _ = @replies.put(change, reply, weight: 1, expires: now + remember_for)
+  reply
+}
+
+pub fn Server.reply_to(edit self, sender: net.Peer, datagram: [u8], now: MonotonicTime) -> Text? {
+  request = try Request.read(datagram)
+  order = request.command() catch refusal {
+    return Reply { id: request.id, error: refusal.message }.line()
   }
 
-  @apply(order)
-  "{json.encode(Reply { status: Status.of(@plant) })}\n"
+  // Polls aren't remembered, so a busy dashboard can't push changes out.
+  if order != :status and request.id is some(id) {
+    @carry_out_once(Change { sender, id, order }, now)
+  } else {
+    @carry_out(order, request.id)
+  }
 }
