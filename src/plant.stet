@@ -106,9 +106,12 @@ fn Plant.step(edit self) {
   claim @last.demand == @demand and @last.to_wards.amount <= @demand
   claim if @last.to_wards.amount < @demand { @reserve.total() == 0 }
 
+  // The cylinders lose only what the wards get from them, so they last as long as was reported.
+  claim @reserve.total() == (old self).reserve.total() + @last.filled - @last.from_reserve
+  claim @last.from_reserve <= @last.to_wards.amount
+
   // Filling stops before ward pressure can suffer. The tank has met the whole demand, and could go
   // on doing so for twenty minutes without dropping below 420 kPa, even if the power failed now.
-  claim @reserve.total() == (old self).reserve.total() + @last.filled - @last.from_reserve
   claim if @last.filled > 0 {
     @last.to_wards.amount == @demand
       and @last.from_reserve == 0
