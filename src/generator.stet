@@ -57,6 +57,7 @@ pub fn Generator.run(edit self, flow: Flow) {
   claim if @working_bed != old @working_bed { old @turn_elapsed + 1 >= 30 }
 
   // No bed works for more than a minute.
+  claim @turn_elapsed == if @working_bed == old @working_bed { old @turn_elapsed + 1 } else { 0 }
   claim @turn_elapsed < 60
 
   @working_load = min(@working_load + flow, bed_capacity)

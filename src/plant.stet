@@ -110,6 +110,11 @@ fn Plant.step(edit self) {
   claim @reserve.total() == (old self).reserve.total() + @last.filled - @last.from_reserve
   claim @last.from_reserve <= @last.to_wards.amount
 
+  // The tank meets the whole demand by itself for as long as it's above 420 kPa.
+  claim if @tank.gas.amount > 420 * controller.tank_gas_per_kpa {
+    @last.to_wards.amount == @demand and @last.from_reserve == 0
+  }
+
   // Filling stops before ward pressure can suffer. The tank has met the whole demand, and could go
   // on doing so for twenty minutes without dropping below 420 kPa, even if the power failed now.
   claim if @last.filled > 0 {

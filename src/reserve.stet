@@ -58,6 +58,11 @@ pub type Reserve {
     if @duty != old @duty { (old self).bank(@duty).amount() > 0 }
   }
 
+  // It doesn't change banks until the one on duty is used up.
+  claim every method {
+    if @duty != old @duty { @bank(old @duty).amount() == 0 }
+  }
+
   // An empty bank stays flagged until it's replaced or refilled.
   claim every method { keeps_flag(old @a, @a) and keeps_flag(old @b, @b) }
 
@@ -80,9 +85,6 @@ pub fn Reserve.draw(edit self, wanted: Flow) -> Gas {
   claim result.amount == min(wanted, (old self).total())
   claim @total() == (old self).total() - result.amount
   claim result.purity >= 90 * percent
-
-  // It doesn't change banks until the one on duty is used up.
-  claim if @duty != old @duty { @bank(old @duty).amount() == 0 }
 
   drawn = @draw_from_duty(wanted)
   if drawn.amount == wanted or @bank(@duty.other()).amount() == 0 { return drawn }
