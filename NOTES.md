@@ -18,3 +18,16 @@
 5. The wards never go short while a cylinder holds gas.
 6. The reserve lasts at least as many hours as the plant reports, if demand doesn't rise.
 7. No gas appears or vanishes: all that's made is vented, stored or delivered.
+
+## Other rules
+- The compressor fills the standby bank first, and then the one on duty.
+- The reserve changes banks only at a moment when the wards need its gas, so an empty bank can stay
+  on duty while the other is replaced or refilled.
+- A bank can be replaced at any time, even if it's on duty or not empty. Bought gas is 99.5% oxygen.
+- The valves, the reserve and the readings go on working in a power cut.
+- Any power cut of a second or more opens the vent, which closes when the generator is running at 92%.
+- The generator makes at most 800 L/min, and 150 while it vents.
+- A bed's turn is shortened if the flow rises partway through, but isn't lengthened if it falls.
+- When the wards go short, their pressure falls in step with the share of their demand that's unmet.
+- `reset` doesn't forget the ids of earlier changes.
+- The exit code is 0 after a signal to stop, 2 for a bad option, and 1 if the port can't be used.

@@ -1,4 +1,100 @@
 # Hospital Oxygen Plant
 
-A simulated oxygen plant, for testing a dashboard against bad days. Callers poll it over UDP while
-they change the wards' demand and cut the power.
+A simulated oxygen plant, for testing a dashboard against bad days. Two filter beds take turns
+separating oxygen from air, and a tank feeds the wards. Two banks of cylinders back it up, and a
+compressor refills them in quiet hours. Callers poll it over UDP while they change the wards' demand
+and cut the power.
+
+## Running it
+Build it with `stet build`, and start it:
+
+    tmp/main --port 9400 --speed 0
+
+It prints `ready` once it's listening on 127.0.0.1, and stops on SIGTERM or Ctrl-C. It saves nothing.
+`--speed` is how many simulated seconds pass in each real one, up to 86400, and is 1 by default. At
+0, time moves only by `advance`, and the same changes always lead to the same status.
+
+Then have a bad day, from another bash shell:
+
+    exec 3<>/dev/udp/127.0.0.1/9400
+    ask() { echo "$*" >&3; dd bs=4096 count=1 status=none <&3; }
+    ask power off
+    ask advance 43200    # 12 hours on, bank a is flagged empty and 8.69 hours are left
+    ask power on
+    ask advance 60       # the generator is venting weak gas
+    ask advance 3600     # the compressor is refilling bank a
+    ask demand 750
+    ask advance 90       # filling has stopped, and the surge has opened the vent
+
+## Requests
+Send one request in each datagram, as text of at most 512 bytes.
+
+| Request | What it does |
+|-|-|
+| `status` | Changes nothing |
+| `demand N` | Sets the wards' demand, from 0 to 10000 litres a minute |
+| `power on`, `power off` | Restores or cuts the power to the generator and the compressor |
+| `replace a`, `replace b` | Swaps that bank for a full one |
+| `advance N` | Moves time on by N seconds, up to a week (604800) |
+| `reset` | Goes back to the start: time 0, a demand of 200, and everything full |
+
+The reply is a line of JSON, either `{"status":{…}}` or `{"error":"why"}`. A datagram gets no reply
+if it's too long, isn't UTF-8, or doesn't begin with a letter or `#`.
+
+Datagrams can be lost or duplicated, so a request may begin with an id of your choice, as in
+`#17 advance 60`, and its reply then has `"id":"17"`. If the same change comes again with the same id
+from the same socket, it gets the first reply and isn't made twice. The server remembers a change
+for a real minute, and keeps at most 10,000.
+
+## The status
+Pressures are in kPa above the atmosphere, flows (`_lpm`) in litres a minute, and every figure is
+rounded down. Flows, ward pressure and the compressor's state are those of the last simulated
+second, so they show a change once a second has passed.
+
+| Field | What it holds |
+|-|-|
+| `seconds`, `has_power` | The simulated time, and whether the power is on |
+| `alarms` | Any of `low_ward_pressure`, `reserve_low` (under 4 hours, or no gas), `on_reserve`, `power_off`, `weak_gas` (venting), `bank_a_empty` and `bank_b_empty`, in that order |
+| `wards` | `demand_lpm`, `flow_lpm`, `pressure_kpa` (normally 400) and `purity_percent` (null with no flow) |
+| `generator` | `state` (`supplying`, `venting` or `stopped`), `flow_lpm`, `vented_lpm`, `purity_percent`, `working_bed` (`left` or `right`), `turn_elapsed_seconds`, `turn_length_seconds`, and each bed's nitrogen as `working_load_percent` and `resting_load_percent` |
+| `tank` | `pressure_kpa` (700 when full) and `purity_percent` |
+| `compressor` | `flow_lpm`, and `state`, which is `filling` or the first reason not to: `no_power`, `banks_full`, `wards_busy`, `low_purity` or `tank_low` |
+| `reserve` | `hours` that the cylinders alone would meet the present demand (null with no demand), `flow_lpm`, the `duty` bank, and banks `a` and `b` |
+| `reserve.a`, `reserve.b` | `litres`, `pressure_kpa` (15000 when full), `purity_percent` (null with no gas) and `is_flagged_empty` |
+| `total_litres` | What has been `made`, `vented`, `filled` into cylinders, `delivered` to the wards and left `unmet`, since time 0 |
+
+## How the plant behaves
+- **The beds** swap every 60 seconds when idle, and every 30 from their rated 500 L/min up. They give
+  about 95% oxygen at 200 L/min and 93% at 500, and drop below the 90% limit at about 640.
+- **The vent** opens below 90%, and closes at 92%. Meanwhile the generator runs gently, to clean its
+  beds. After a long power cut that takes a few minutes, and in a surge it happens over and over.
+- **The tank** feeds the wards down to 420 kPa, which takes 42 minutes at 200 L/min with no power.
+  The reserve makes up what it can't give, and ward pressure falls only when that's used up too.
+- **Each bank** holds 120,000 litres. The other takes over when the one on duty runs dry.
+- **The compressor** moves 100 L/min from the tank into the banks. It needs power, a demand of at
+  most 300 L/min, 92% at the generator and 650 kPa in the tank.
+
+## What's proved, and what's tested
+These are proved for every simulated second, whatever callers have done:
+- Gas below 90% is all vented. None goes into the tank or the cylinders, or to the wards.
+- Cylinders are filled only while the tank meets the wards' whole demand, and has enough left to
+  go on meeting it for twenty minutes with no power.
+- The reserve changes banks only when the one on duty is used up and the other holds gas.
+- An empty bank is flagged, and stays flagged until it's full again.
+- The wards never go short while a cylinder holds gas.
+- The cylinders hold enough for the hours that are worked out, which are short by under 0.01. They
+  lose only what the wards get from them.
+- No gas appears or vanishes in the running plant: all that's made is vented, stored or delivered.
+- The beds swap after no less than 30 seconds of running, and no more than 60.
+
+It's also proved that the program's own arithmetic and indexes can't crash it, until a count or a
+total overflows after millions of simulated years. The totals are checked for that as it runs.
+
+The rest is only tested: that purity falls with demand, that filling does start and finish, the
+alarms and totals, the pace of time, reading requests, spotting repeats, and putting the plant's
+figures into the reply. The model is meant to be plausible, and isn't calibrated to a real plant.
+
+## The code
+In src/, plant.stet runs each second, using generator.stet, reserve.stet, gas.stet and the decisions
+in controller.stet. command.stet reads a request, server.stet carries it out, and status.stet builds
+the reply. main.stet has the socket and the clock.
