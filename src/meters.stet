@@ -2,6 +2,7 @@
 import ./gas { Amount }
 
 pub type Meter { pub readonly total: Int = 0 }
+  claim @total >= 0
 
 pub fn Meter.new() -> Meter { Meter {} }
 

@@ -8,6 +8,7 @@ import ./generator { Bed, Load, bed_capacity }
 import ./meters { Meters }
 import ./plant { Plant }
 import ./reserve { Bank, Side, bank_gas_per_kpa }
+import ./status_rules { shows_plant }
 
 pub type Hundredths = Decimal(2)
 
@@ -145,6 +146,8 @@ fn totals(meters: Meters) -> Totals {
 }
 
 pub fn Status.of(plant: Plant) -> Status {
+  claim shows_plant(result, plant)
+
   Status {
     seconds: plant.seconds,
     has_power: plant.has_power,
