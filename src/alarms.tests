@@ -34,3 +34,12 @@ test "an exhausted reserve is low even with no demand" {
   plant.set_demand(0)
   expect raised(plant).has(:reserve_low)
 }
+
+test "the alarms keep their order while the generator vents with both banks empty" {
+  var plant = Plant.new()
+  plant.set_power(false)
+  plant.advance(24 * 3600)
+  plant.set_power(true)
+  expect raised(plant)
+    == [:low_ward_pressure, :reserve_low, :weak_gas, :bank_a_empty, :bank_b_empty]
+}

@@ -91,10 +91,25 @@ spec fn shows_totals(shown: Totals, plant: Plant) -> Bool {
     and shows_litres(shown.unmet, plant.meters.unmet.total)
 }
 
+// Each alarm is listed just when the figures beside it call for it.
+spec fn has_right_alarms(shown: Status) -> Bool {
+  listed = shown.alarms
+  banks = shown.reserve
+  has_no_gas = banks.a.purity_percent is none and banks.b.purity_percent is none
+  listed.has(:low_ward_pressure) == (shown.wards.pressure_kpa < 400)
+    and listed.has(:reserve_low) == (has_no_gas or (banks.hours is some(hours) and hours < 4))
+    and listed.has(:on_reserve) == (banks.flow_lpm > 0)
+    and listed.has(:power_off) == (not shown.has_power)
+    and listed.has(:weak_gas) == (shown.generator.state == :venting)
+    and listed.has(:bank_a_empty) == banks.a.is_flagged_empty
+    and listed.has(:bank_b_empty) == banks.b.is_flagged_empty
+}
+
 // Whether each field of the status is right for this plant.
 pub spec fn shows_plant(shown: Status, plant: Plant) -> Bool {
   shown.seconds == plant.seconds
     and shown.has_power == plant.has_power
+    and has_right_alarms(shown)
     and shows_wards(shown.wards, plant)
     and shows_generator(shown.generator, plant)
     and rounds_down(shown.tank.pressure_kpa, plant.tank.gas.amount, unit: 30 * 60)
