@@ -7,7 +7,7 @@ import ./controller { Compressor, Readings, Route }
 import ./gas { Amount, Flow, Gas, Vessel, percent }
 import ./generator { Generator }
 import ./meters { Meters }
-import ./reserve { Reserve, Side }
+import ./reserve { Reserve, Side, keeps_flag }
 
 const warm_up_seconds = 3600
 
@@ -125,6 +125,14 @@ fn Plant.step(edit self) {
 
   // Filling needs power and a quiet hour.
   claim if @last.filled > 0 { @has_power and @demand <= 300 }
+
+  // The reserve's own rules hold over the whole second, and not just in each call that it gets.
+  claim keeps_flag(old @reserve.a, @reserve.a) and keeps_flag(old @reserve.b, @reserve.b)
+  claim if @reserve.duty != old @reserve.duty {
+    (old @reserve).bank(@reserve.duty).amount() > 0
+      and @reserve.bank(old @reserve.duty).amount() == 0
+      and @last.from_reserve > (old @reserve).bank(old @reserve.duty).amount()
+  }
 
   (made, vented) = @generate()
   from_tank = @tank.release(controller.tank_share(@demand, @tank.gas.amount))

@@ -72,6 +72,10 @@ pub fn Reserve.bank(self, side: Side) -> Bank {
   if side == :a { @a } else { @b }
 }
 
+spec fn Reserve.standby(self) -> Bank {
+  if @duty == :a { @b } else { @a }
+}
+
 pub fn Reserve.total(self) -> Amount { @a.amount() + @b.amount() }
 
 pub fn Reserve.room(self) -> Amount { 2 * bank_capacity - @total() }
@@ -86,6 +90,10 @@ pub fn Reserve.draw(edit self, wanted: Flow) -> Gas {
   claim @total() == (old self).total() - result.amount
   claim result.purity >= 90 * percent
 
+  // The standby bank is left alone until the wards need more than the one on duty holds.
+  claim if wanted <= (old self).bank(old @duty).amount() { @duty == old @duty }
+  claim if @duty == old @duty { @standby() == (old self).standby() }
+
   drawn = @draw_from_duty(wanted)
   if drawn.amount == wanted or @bank(@duty.other()).amount() == 0 { return drawn }
   @duty = @duty.other()
@@ -97,12 +105,29 @@ pub fn Reserve.fill(edit self, gas: Gas) {
   require gas.amount <= @room()
   proved require gas.purity >= 90 * percent
   claim @total() == (old self).total() + gas.amount
+  claim @duty == old @duty
+  claim @standby().amount() == min((old self).standby().amount() + gas.amount, bank_capacity)
 
   _ = if @duty == :a { @a.fill(@b.fill(gas)) } else { @b.fill(@a.fill(gas)) }
 }
 
+// A bank from the supplier has 120,000 litres of 99.5% oxygen.
+pub spec fn is_fresh(bank: Bank) -> Bool {
+  bank.cylinders.gas == Gas { amount: 120_000 * 60, purity: 995_000_000 } and not bank.is_flagged
+}
+
+// Whether the bank on this side has been replaced, and nothing else has changed.
+pub spec fn was_replaced(side: Side, was: Reserve, now: Reserve) -> Bool {
+  now.duty == was.duty and match side {
+    :a => is_fresh(now.a) and now.b == was.b
+    :b => is_fresh(now.b) and now.a == was.a
+  }
+}
+
 // Swaps a bank for a full one from the supplier.
 pub fn Reserve.replace(edit self, side: Side) {
+  claim was_replaced(side, old self, self)
+
   if side == :a { @a = Bank.bought() } else { @b = Bank.bought() }
 }
 

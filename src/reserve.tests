@@ -11,6 +11,20 @@ test "the standby bank takes over with no gap" {
   expect reserve.duty == :b and reserve.a.is_flagged and reserve.b.amount() == bank_capacity - 70
 }
 
+test "a bank that has just run dry stays on duty until more gas is wanted" {
+  var reserve = Reserve.new()
+  reserve.drain(bank_capacity)
+  expect reserve.duty == :a and reserve.a.is_flagged
+  expect reserve.draw(1).amount == 1 and reserve.duty == :b
+}
+
+test "a bank can be replaced while it's on duty and holds gas" {
+  var reserve = Reserve.new()
+  reserve.drain(bank_capacity + 500)
+  reserve.replace(:b)
+  expect reserve.duty == :b and reserve.b.amount() == bank_capacity and reserve.a.is_flagged
+}
+
 test "the reserve doesn't change to an empty bank" {
   var reserve = Reserve.new()
   reserve.drain(2 * bank_capacity - 30)
