@@ -60,6 +60,9 @@ pub fn Generator.run(edit self, flow: Flow) {
   claim @turn_elapsed == if @working_bed == old @working_bed { old @turn_elapsed + 1 } else { 0 }
   claim @turn_elapsed < 60
 
+  // A turn that has begun is never lengthened.
+  claim if old @turn_elapsed > 0 { @turn_length <= old @turn_length }
+
   @working_load = min(@working_load + flow, bed_capacity)
   @resting_load = @resting_load * (purge_lag - 1) / purge_lag
   @purity = drift(@purity, toward: bed_purity(@working_load), lag: outlet_lag)

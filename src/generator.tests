@@ -51,3 +51,12 @@ test "a drop in the flow doesn't spoil the gas, wherever in a turn it comes" {
     expect generator.purity >= 92 * percent
   }
 }
+
+test "a rise in the flow shortens the turn that's under way" {
+  var generator = Generator.new()
+  for _ in 0..40 { generator.run(0) }
+  generator.run(250)
+  expect generator.working_bed == :left and generator.turn_length == 45
+  generator.run(500)
+  expect generator.working_bed == :right
+}

@@ -99,6 +99,15 @@ fn Plant.step(edit self) {
   // Weak gas is vented, all of it.
   claim if @generator.purity < 90 * percent { @last.vented == @last.made }
 
+  // Weak gas or a power cut opens the vent, and only a generator that's running at 92% closes it.
+  claim (@route == :tank)
+    == (@has_power and @generator.purity >= percent * if old @route == :vent { 92 } else { 90 })
+  claim if @route == :vent { @last.vented == @last.made }
+
+  // The generator makes nothing without power, 150 L/min while it vents, and never over 800.
+  claim if not @has_power { @last.made == 0 } else if old @route == :vent { @last.made == 150 }
+  claim @last.vented <= @last.made <= 800
+
   // No gas appears or vanishes.
   claim @stored() + @last.to_wards.amount + @last.vented == (old self).stored() + @last.made
 
@@ -115,6 +124,11 @@ fn Plant.step(edit self) {
     @last.to_wards.amount == @demand and @last.from_reserve == 0
   }
 
+  // It gives the wards nothing from below that, where it couldn't hold their pressure.
+  claim if @last.to_wards.amount > @last.from_reserve {
+    @tank.gas.amount >= 420 * controller.tank_gas_per_kpa
+  }
+
   // Filling stops before ward pressure can suffer. The tank has met the whole demand, and could go
   // on doing so for twenty minutes without dropping below 420 kPa, even if the power failed now.
   claim if @last.filled > 0 {
@@ -123,8 +137,14 @@ fn Plant.step(edit self) {
       and @tank.gas.amount - 20 * 60 * @demand >= 420 * controller.tank_gas_per_kpa
   }
 
-  // Filling needs power and a quiet hour.
-  claim if @last.filled > 0 { @has_power and @demand <= 300 }
+  // Filling needs power and a quiet hour, and does happen whenever the gas can be spared.
+  claim (@last.filled > 0)
+    == (@has_power
+      and @demand <= 300
+      and @generator.purity >= 92 * percent
+      and @tank.gas.amount + @last.filled >= 650 * controller.tank_gas_per_kpa
+      and (old @reserve).room() > 0)
+  claim @last.filled == if @compressor == :filling { min(100, (old @reserve).room()) } else { 0 }
 
   // The reserve's own rules hold over the whole second, and not just in each call that it gets.
   claim keeps_flag(old @reserve.a, @reserve.a) and keeps_flag(old @reserve.b, @reserve.b)
