@@ -94,6 +94,20 @@ fn Plant.fill_cylinders(edit self) -> Flow {
   filled
 }
 
+// Whether the plant has run for this long with its settings left alone, and the totals account for
+// all of the gas and all of the demand.
+pub spec fn has_run_for(seconds: Int, was: Plant, now: Plant) -> Bool {
+  made = now.meters.made.total - was.meters.made.total
+  vented = now.meters.vented.total - was.meters.vented.total
+  delivered = now.meters.delivered.total - was.meters.delivered.total
+  unmet = now.meters.unmet.total - was.meters.unmet.total
+  now.seconds == was.seconds + seconds
+    and now.demand == was.demand
+    and now.has_power == was.has_power
+    and made == vented + delivered + now.stored() - was.stored()
+    and delivered + unmet == was.demand * seconds
+}
+
 // Simulates one second.
 fn Plant.step(edit self) {
   // Weak gas is vented, all of it.
@@ -154,6 +168,13 @@ fn Plant.step(edit self) {
       and @last.from_reserve > (old @reserve).bank(old @reserve.duty).amount()
   }
 
+  // Each total grows by this second's flow.
+  claim has_run_for(1, old self, self)
+  claim @meters.made.total == old @meters.made.total + @last.made
+    and @meters.vented.total == old @meters.vented.total + @last.vented
+    and @meters.filled.total == old @meters.filled.total + @last.filled
+    and @meters.delivered.total == old @meters.delivered.total + @last.to_wards.amount
+
   (made, vented) = @generate()
   from_tank = @tank.release(controller.tank_share(@demand, @tank.gas.amount))
   from_reserve = @reserve.draw(@demand - from_tank.amount)
@@ -177,5 +198,13 @@ fn Plant.step(edit self) {
 }
 
 pub fn Plant.advance(edit self, seconds: Int) {
-  for _ in 0..seconds { @step() }
+  claim has_run_for(max(seconds, 0), old self, self)
+  claim if seconds <= 0 { self == old self }
+
+  for done in 0..seconds {
+    invariant has_run_for(done, old self, self)
+    invariant if done == 0 { self == old self }
+
+    @step()
+  }
 }
