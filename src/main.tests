@@ -88,6 +88,17 @@ test "a day without power empties both banks, and a delivery brings the wards ba
   })
 }
 
+test "replace fills the bank that it names, and leaves the other flagged" {
+  with_server(() => {
+    for request in ["power off", "demand 10000", "advance 1800"] { _ = ask(request) }
+    (name, litres, flags) =
+      each(("a", (120_000, 0), (false, true)), ("b", (0, 120_000), (true, false)))
+    banks = ask("replace {name}").reserve
+    expect (banks.a.litres, banks.b.litres) == litres
+    expect (banks.a.is_flagged_empty, banks.b.is_flagged_empty) == flags
+  })
+}
+
 test "the compressor refills an emptied bank in quiet hours" {
   with_server(() => {
     for request in ["power off", "advance 43200", "power on", "demand 450"] { _ = ask(request) }

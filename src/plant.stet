@@ -47,6 +47,8 @@ pub type Plant {
 
 // Returns a plant that has been running for a while on an ordinary day.
 pub fn Plant.new() -> Plant {
+  claim result.seconds == 0 and result.demand == 200 and result.has_power
+
   var plant = Plant {}
   plant.advance(warm_up_seconds)
   Plant { ..plant, seconds: 0, meters: Meters {} }
@@ -57,6 +59,11 @@ pub fn Plant.set_demand(edit self, demand: Flow) { @demand = demand }
 pub fn Plant.set_power(edit self, has_power: Bool) { @has_power = has_power }
 
 pub fn Plant.replace_bank(edit self, side: Side) { @reserve.replace(side) }
+
+// These let other modules' claims say that just one thing has changed.
+pub spec fn Plant.with_demand(self, demand: Flow) -> Plant { Plant { ..self, demand } }
+pub spec fn Plant.with_power(self, has_power: Bool) -> Plant { Plant { ..self, has_power } }
+pub spec fn Plant.with_reserve(self, reserve: Reserve) -> Plant { Plant { ..self, reserve } }
 
 spec fn Plant.stored(self) -> Int { @tank.gas.amount + @reserve.total() }
 

@@ -4,8 +4,10 @@ import lru { Lru }
 import net
 import ./command { Command, Request, max_advance }
 import ./pace { Pace, Speed }
-import ./plant { Plant }
+import ./plant { Plant, has_run_for }
+import ./reserve { was_replaced }
 import ./status { Status }
+import ./status_rules { shows_plant }
 
 const remember_for = 1m
 const max_remembered = 10_000
@@ -31,9 +33,40 @@ pub fn Server.catch_up(edit self, now: MonotonicTime) {
   @plant.advance(@pace.take_seconds(now, at_most: max_advance))
 }
 
-fn Reply.line(self) -> Text { "{json.encode(self)}\n" }
+fn Reply.line(self) -> Text {
+  claim json.means(result, self)
+
+  "{json.encode(self)}\n"
+}
+
+// Whether the plant has changed as the command says, and in no other way.
+spec fn has_obeyed(order: Command, was: Plant, now: Plant) -> Bool {
+  match order {
+    :status => now == was
+    :demand(flow) => now == was.with_demand(flow)
+    :power(is_on) => now == was.with_power(is_on)
+    :replace(side) =>
+      was_replaced(side, was.reserve, now.reserve) and now == was.with_reserve(now.reserve)
+    :advance(seconds) => has_run_for(seconds, was, now)
+    :reset => now == Plant.new()
+  }
+}
+
+// Whether a caller that reads this JSON gets its id back, and a status that's right for this plant.
+spec fn reports(line: Str, id: Text?, plant: Plant) -> Bool {
+  any reply: Reply {
+    json.means(line, reply)
+      and reply.id == id
+      and reply.error is none
+      and reply.status is some(shown)
+      and shows_plant(shown, plant)
+  }
+}
 
 fn Server.carry_out(edit self, order: Command, id: Text?) -> Text {
+  claim has_obeyed(order, old @plant, @plant)
+  claim reports(result, id, @plant)
+
   match order {
     :status => {}
     :demand(flow) => @plant.set_demand(flow)
