@@ -44,6 +44,12 @@ pub type Plant {
 }
   // Gas below the purity limit never goes to the wards.
   claim @last.to_wards.purity >= 90 * percent
+  claim if @generator.purity < 90 * percent { @route == :vent }
+
+  // The cylinders are never filled at the wards' expense.
+  claim if @last.filled > 0 {
+    @last.to_wards.amount == @last.demand and @last.from_reserve == 0
+  }
 
 // Returns a plant that has been running for a while on an ordinary day.
 pub fn Plant.new() -> Plant {

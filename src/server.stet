@@ -7,7 +7,7 @@ import ./pace { Pace, Speed }
 import ./plant { Plant, has_run_for }
 import ./reserve { was_replaced }
 import ./status { Status }
-import ./status_rules { shows_plant }
+import ./status_rules { shows_no_harm, shows_plant }
 
 const remember_for = 1m
 const max_remembered = 10_000
@@ -60,6 +60,7 @@ spec fn reports(line: Str, id: Text?, plant: Plant) -> Bool {
       and reply.error is none
       and reply.status is some(shown)
       and shows_plant(shown, plant)
+      and shows_no_harm(shown)
   }
 }
 

@@ -8,7 +8,7 @@ import ./generator { Bed, Load, bed_capacity }
 import ./meters { Meters }
 import ./plant { Plant }
 import ./reserve { Bank, Side, bank_gas_per_kpa }
-import ./status_rules { shows_plant }
+import ./status_rules { shows_no_harm, shows_plant }
 
 pub type Hundredths = Decimal(2)
 
@@ -147,6 +147,7 @@ fn totals(meters: Meters) -> Totals {
 
 pub fn Status.of(plant: Plant) -> Status {
   claim shows_plant(result, plant)
+  claim shows_no_harm(result)
 
   Status {
     seconds: plant.seconds,

@@ -119,3 +119,25 @@ pub spec fn shows_plant(shown: Status, plant: Plant) -> Bool {
     and shows_reserve(shown.reserve, plant)
     and shows_totals(shown.total_litres, plant)
 }
+
+spec fn is_fit_to_breathe(purity: Hundredths?) -> Bool {
+  if purity is some(percent) { percent >= 90 } else { true }
+}
+
+spec fn is_safe_bank(shown: BankStatus) -> Bool {
+  is_fit_to_breathe(shown.purity_percent)
+    and (shown.purity_percent is not none or shown.is_flagged_empty)
+}
+
+// Whether a status, taken by itself, is free of the things that a dashboard must never see: weak
+// gas anywhere but the vent, an empty bank with no flag, or filling while the wards need the gas.
+pub spec fn shows_no_harm(shown: Status) -> Bool {
+  beds = shown.generator
+  is_fit_to_breathe(shown.wards.purity_percent)
+    and is_fit_to_breathe(shown.tank.purity_percent)
+    and (is_fit_to_breathe(beds.purity_percent) or beds.state != :supplying)
+    and is_safe_bank(shown.reserve.a)
+    and is_safe_bank(shown.reserve.b)
+    and (shown.compressor.flow_lpm == 0
+      or (shown.wards.pressure_kpa == 400 and shown.reserve.flow_lpm == 0))
+}
