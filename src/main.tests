@@ -88,6 +88,15 @@ test "a day without power empties both banks, and a delivery brings the wards ba
   })
 }
 
+test "the hours in the reply to a surge are really there" {
+  with_server(() => {
+    for request in ["power off", "advance 3600"] { _ = ask(request) }
+    hours = ask("demand {each(201, 777, 10_000)}").reserve.hours else panic("there's a demand")
+    expect ask("advance {36 * hours.units}").total_litres.unmet == 0
+    expect ask("advance 36").alarms.has(:low_ward_pressure)
+  })
+}
+
 test "replace fills the bank that it names, and leaves the other flagged" {
   with_server(() => {
     for request in ["power off", "demand 10000", "advance 1800"] { _ = ask(request) }

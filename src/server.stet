@@ -3,9 +3,9 @@ import json { Json }
 import lru { Lru }
 import net
 import ./command { Command, Request, max_advance }
+import ./orders { has_obeyed, obey }
 import ./pace { Pace, Speed }
-import ./plant { Plant, has_run_for }
-import ./reserve { was_replaced }
+import ./plant { Plant }
 import ./status { Status }
 import ./status_rules { shows_no_harm, shows_plant }
 
@@ -39,19 +39,6 @@ fn Reply.line(self) -> Text {
   "{json.encode(self)}\n"
 }
 
-// Whether the plant has changed as the command says, and in no other way.
-spec fn has_obeyed(order: Command, was: Plant, now: Plant) -> Bool {
-  match order {
-    :status => now == was
-    :demand(flow) => now == was.with_demand(flow)
-    :power(is_on) => now == was.with_power(is_on)
-    :replace(side) =>
-      was_replaced(side, was.reserve, now.reserve) and now == was.with_reserve(now.reserve)
-    :advance(seconds) => has_run_for(seconds, was, now)
-    :reset => now == Plant.new()
-  }
-}
-
 // Whether a caller that reads this JSON gets its id back, and a status that's right for this plant.
 spec fn reports(line: Str, id: Text?, plant: Plant) -> Bool {
   any reply: Reply {
@@ -68,15 +55,7 @@ fn Server.carry_out(edit self, order: Command, id: Text?) -> Text {
   claim has_obeyed(order, old @plant, @plant)
   claim reports(result, id, @plant)
 
-  match order {
-    :status => {}
-    :demand(flow) => @plant.set_demand(flow)
-    :power(is_on) => @plant.set_power(is_on)
-    :replace(side) => @plant.replace_bank(side)
-    :advance(seconds) => @plant.advance(seconds)
-    :reset => @plant = Plant.new()
-  }
-
+  obey(edit @plant, order)
   Reply { id, status: Status.of(@plant) }.line()
 }
 

@@ -1,0 +1,50 @@
+// What each command does to the plant.
+import ./command { Command }
+import ./plant { Plant, has_run_for, spends_reserve_on_demand }
+import ./reserve { was_replaced }
+import ./status { Status }
+
+// Whether the plant has changed as the command says, and in no other way.
+pub spec fn has_obeyed(order: Command, was: Plant, now: Plant) -> Bool {
+  match order {
+    :status => now == was
+    :demand(flow) => now == was.with_demand(flow)
+    :power(is_on) => now == was.with_power(is_on)
+    :replace(side) =>
+      was_replaced(side, was.reserve, now.reserve) and now == was.with_reserve(now.reserve)
+    :advance(seconds) => has_run_for(seconds, was, now)
+    :reset => now == Plant.new()
+  }
+}
+
+pub fn obey(edit plant: Plant, order: Command) {
+  claim has_obeyed(order, old plant, plant)
+
+  match order {
+    :status => {}
+    :demand(flow) => plant.set_demand(flow)
+    :power(is_on) => plant.set_power(is_on)
+    :replace(side) => plant.replace_bank(side)
+    :advance(seconds) => plant.advance(seconds)
+    :reset => plant = Plant.new()
+  }
+}
+
+// The wards don't go short within the hours that a status reports, whatever callers do next, unless
+// they raise the demand above what it was or reset the plant. This is here only to be proved.
+pub fn keeps_promised_hours(start: Plant, orders: [Command]) -> Bool {
+  claim result
+
+  hours = Status.of(start).reserve.hours else return true
+  var plant = copy start
+  for order in orders {
+    invariant plant.demand <= start.demand and plant.seconds >= start.seconds
+    invariant spends_reserve_on_demand(plant.seconds - start.seconds, start, plant)
+
+    if order == :reset or (order is :demand(flow) and flow > start.demand) { break }
+    obey(edit plant, order)
+  }
+
+  has_expired = i128(plant.seconds) - start.seconds > i128(hours.units) * 36
+  has_expired or plant.meters.unmet == start.meters.unmet
+}
