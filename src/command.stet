@@ -25,6 +25,20 @@ pub table Refusal | message: Str {
   bad_reset       | "reset takes nothing after it"
 }
 
+// Whether these words are how README.md says to ask for this command.
+spec fn asks_for(words: [Str], order: Command) -> Bool {
+  match order {
+    :status => words is ["status"]
+    :demand(flow) => words is ["demand", number] and number.parse_digits(10) == flow
+    :power(true) => words is ["power", "on"]
+    :power(false) => words is ["power", "off"]
+    :replace(:a) => words is ["replace", "a"]
+    :replace(:b) => words is ["replace", "b"]
+    :advance(seconds) => words is ["advance", number] and number.parse_digits(10) == seconds
+    :reset => words is ["reset"]
+  }
+}
+
 fn parse(words: [Str]) -> Command fails Refusal {
   match words {
     ["status"] => :status
@@ -58,4 +72,12 @@ pub fn Request.read(datagram: [u8]) -> Request? {
   if (try first.get(0)).is_letter() { Request { id: none, words } } else { none }
 }
 
-pub fn Request.command(self) -> Command fails Refusal { parse(@words) }
+pub fn Request.command(self) -> Command fails Refusal {
+  // No request is taken for another, and no valid one is refused.
+  claim if succeeds { asks_for(@words, result) }
+  claim every order: Command {
+    if asks_for(@words, order) { succeeds }
+  }
+
+  parse(@words)
+}
