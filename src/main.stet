@@ -17,6 +17,19 @@ import ./server { Server }
 const host: Host = "127.0.0.1"
 const max_datagram_size = 512
 
+// All that's ever sent is the server's reply to the latest datagram, to the caller that it's for.
+claim before Udp.reply(_, to, bytes) {
+  last Server.reply_to(_, sender, _, _) returned some(line) and to == sender and bytes == line.bytes
+}
+
+// A request is credited to the caller that sent it, and comes after the time that was due by then.
+claim before Server.reply_to(_, sender, _, now) {
+  (last Udp.receive returned :ok(_, caller) and sender == caller)
+    and (last Server.catch_up(_, until) returned _ and until == now)
+}
+
+claim never uses Udp except [net.listen_udp, Udp.receive, Udp.reply]
+
 // Simulates a hospital's oxygen plant.
 data Options is cli.Cli {
   port: net.Port,    // the UDP port to listen at, on this machine

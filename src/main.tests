@@ -198,6 +198,15 @@ test "only the same change, from the same caller and within a minute, is a repea
   })
 }
 
+test "a late copy of a change isn't made after a reset, and nor is a copy of the reset" {
+  with_server(() => {
+    for request in ["#1 power off", "#2 reset", "advance 5", "#1 power off"] { _ = ask(request) }
+    expect ask("status").has_power
+    _ = ask("#2 reset")
+    expect ask("status").seconds == 5
+  })
+}
+
 test "callers that act at once each have their change made once" {
   with_server(() => {
     seen = simulate(only: [], () => tasks.map(callers, caller => {

@@ -19,6 +19,8 @@ pub data Reply is Json { id: Text? = none, status: Status? = none, error: Text? 
 data Change { sender: net.Peer, id: Text, order: Command }
 
 pub type Server { plant: Plant, pace: Pace, replies: Lru<Change, Text> }
+  claim lru.is_well_formed(@replies)
+  claim @replies.max_entries == 10_000 and @replies.max_weight == 10_000
 
 pub fn Server.new(speed: Speed, now: MonotonicTime) -> Server {
   Server {
@@ -61,13 +63,48 @@ fn Server.carry_out(edit self, order: Command, id: Text?) -> Text {
 
 // A repeat gets the reply that the first one got.
 fn Server.carry_out_once(edit self, change: Change, now: MonotonicTime) -> Text {
+  claim lru.value_of(@replies, change) == result
+
   if @replies.get(change, now) is some(reply) { return reply }
   reply = @carry_out(change.order, change.id)
   _ = @replies.put(change, reply, weight: 1, expires: now + remember_for)
   reply
 }
 
+// The reply that's remembered for this request, if it's a repeat.
+spec fn Server.first_reply(
+  self,
+  sender: net.Peer,
+  id: Text?,
+  order: Command,
+  now: MonotonicTime,
+) -> Text? {
+  if order == :status { return none }
+  lru.live_value_of(@replies, Change { sender, id: try id, order }, now)
+}
+
 pub fn Server.reply_to(edit self, sender: net.Peer, datagram: [u8], now: MonotonicTime) -> Text? {
+  claim (result is none) == (Request.read(datagram) is none)
+  claim if result is none { @plant == old @plant }
+
+  // A bad request is told why, and changes nothing.
+  claim if Request.read(datagram) is some(asked) and asked.command() fails why {
+    @plant == old @plant
+      and result is some(line)
+      and json.means(line, Reply { id: asked.id, error: why.message })
+  }
+
+  // A repeat changes nothing, and any other request is carried out and told the new status.
+  claim if Request.read(datagram) is some(asked) and asked.command() returns wanted {
+    if (old self).first_reply(sender, asked.id, wanted, now) is some(first) {
+      @plant == old @plant and result == first
+    } else {
+      has_obeyed(wanted, old @plant, @plant)
+        and result is some(line)
+        and reports(line, asked.id, @plant)
+    }
+  }
+
   request = try Request.read(datagram)
   order = request.command() catch refusal {
     return Reply { id: request.id, error: refusal.message }.line()
