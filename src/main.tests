@@ -61,6 +61,30 @@ test "weak gas is vented after a power cut, and the wards get none of it" {
   })
 }
 
+// The other tests read a reply with the types that wrote it, so they'd miss a name that changed.
+test "a reply has the names and the nulls that a dashboard is told to expect" {
+  with_server(() => {
+    for request in ["power off", "advance 43200", "power on", "advance 60"] { _ = ask(request) }
+    pieces = [
+      `{"status":{"seconds":43260,"has_power":true,`,
+      `"alarms":["on_reserve","weak_gas","bank_a_empty"],`,
+      `"wards":{"demand_lpm":0,"flow_lpm":200,"pressure_kpa":400,"purity_percent":99.50},`,
+      `"generator":{"state":"venting","flow_lpm":150,"vented_lpm":150,"purity_percent":68.21,`,
+      `"working_bed":"left","turn_elapsed_seconds":9,"turn_length_seconds":51,`,
+      `"working_load_percent":4,"resting_load_percent":12},`,
+      `"tank":{"pressure_kpa":420,"purity_percent":95.08},`,
+      `"compressor":{"state":"low_purity","flow_lpm":0},`,
+      `"reserve":{"hours":null,"flow_lpm":200,"duty":"b",`,
+      `"a":{"litres":0,"pressure_kpa":0,"purity_percent":null,"is_flagged_empty":true},`,
+      `"b":{"litres":104196,"pressure_kpa":13024,`,
+      `"purity_percent":99.50,"is_flagged_empty":false}},`,
+      `"total_litres":{"made":150,"vented":150,"filled":0,"delivered":144200,"unmet":0}}}`,
+    ]
+
+    expect send("demand 0") == pieces.join("") + "\n"
+  })
+}
+
 test "with nothing flowing to the wards, their purity is null" {
   with_server(() => {
     _ = ask("demand 0")
@@ -154,6 +178,23 @@ test "the plant runs on while nobody calls, at the speed that was chosen" {
   })
 }
 
+test "with no speed given, the plant keeps real time" {
+  scenarios.run(main, settings: ["--port", "8090"], () => {
+    udp_connect_to("ann", 8090)
+    wait(100s)
+    expect ask("status").seconds == 100
+  })
+}
+
+test "the plant starts with everything full, and nothing on its totals" {
+  with_server(() => {
+    seen = ask("status")
+    expect (seen.tank.pressure_kpa, seen.reserve.a.litres, seen.reserve.b.litres)
+      == (699, 120_000, 120_000)
+    expect seen.total_litres == Totals { made: 0, vented: 0, filled: 0, delivered: 0, unmet: 0 }
+  })
+}
+
 test "a reset starts the same day again" {
   with_server(() => {
     fresh = ask("status")
@@ -244,8 +285,9 @@ test "a datagram that isn't a request gets no reply" {
     expect send(send("nonsense")).is_empty()
     expect send([0, 1, 0, 0, 0x21, 0x12, 0xa4, 0x42]).is_empty()
     expect send(" \n").is_empty()
-    expect send("power off".pad_end(max_datagram_size + 1)).is_empty()
-    expect ask("status".pad_end(max_datagram_size)).has_power
+    expect send(concat(["power off ", [0xff]])).is_empty()
+    expect send("power off".pad_end(513)).is_empty()
+    expect ask("status".pad_end(512)).has_power
   })
 }
 
@@ -255,5 +297,15 @@ test "the server stops cleanly when it's told to" {
     since = checkpoint()
     send_sigterm()
     expect since.exit_codes() == [0]
+  })
+}
+
+test "a bad option exits with 2, and a port that's taken with 1" {
+  with_server(() => {
+    for options in ["", "--port x", "--port 8091 --speed -1", "--port 8091 --speed 86401"] {
+      expect scenarios.run_command(options).exit_code == 2
+    }
+
+    expect scenarios.run_command("--port 8090").exit_code == 1
   })
 }
