@@ -19,6 +19,7 @@ test "a bank is named a or b" {
 }
 
 test "an advance is at most a week" {
+  expect parse_line("advance 0") == :advance(0)
   expect parse_line("advance 604800") == :advance(604_800)
   expect parse_line("advance {each("", "-1", "604801", "1h")}") fails :bad_advance
 }
@@ -31,4 +32,9 @@ test "a request may begin with an id" {
   request = Request.read(" #x-1  power off\r\n") else panic("that's a request")
   expect request.id == "x-1" and request.command() == :power(false)
   expect (Request.read("#7") else panic("that's a request")).command() fails :unknown_command
+}
+
+test "a datagram is a request if it begins with a letter" {
+  expect Request.read(each("x", "x1", " Status")) is not none
+  expect Request.read(each("", "1x", "-status")) is none
 }

@@ -309,3 +309,12 @@ test "a bad option exits with 2, and a port that's taken with 1" {
     expect scenarios.run_command("--port 8090").exit_code == 1
   })
 }
+
+test "the server exits with 1 if its socket fails" {
+  with_server(() => {
+    since = checkpoint()
+    Udp.receive.answer_next(:closed)
+    wait(2s)
+    expect since.exit_codes() == [1]
+  })
+}

@@ -4,7 +4,11 @@ import ./gas { Amount }
 pub type Meter { pub readonly total: Int = 0 }
   claim @total >= 0
 
-pub fn Meter.new() -> Meter { Meter {} }
+pub fn Meter.new() -> Meter {
+  claim result.total == 0
+
+  Meter {}
+}
 
 pub fn Meter.add(edit self, amount: Amount) {
   @total = @total.checked_add(amount) else panic("a meter lasts for millions of simulated years")

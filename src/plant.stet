@@ -54,6 +54,7 @@ pub type Plant {
 // Returns a plant that has been running for a while on an ordinary day.
 pub fn Plant.new() -> Plant {
   claim result.seconds == 0 and result.demand == 200 and result.has_power
+  claim result.meters == Meters {}
 
   var plant = Plant {}
   plant.advance(warm_up_seconds)

@@ -147,3 +147,18 @@ test "the rules hold through any bad day" (minutes_drained: Minutes, events: Lis
     }
   }
 }
+
+// The rules for each second are claimed of `step`, so a shortcut in `advance` could get past them.
+test "an advance is the same as that many single seconds" (
+  demand: Flow,
+  has_power: Bool,
+  minutes: Minutes,
+) {
+  var plant = Plant.new()
+  plant.set_demand(demand)
+  plant.set_power(has_power)
+  var stepped = copy plant
+  plant.advance(60 * minutes)
+  for _ in 0..60 * minutes { stepped.step() }
+  expect plant == stepped
+}

@@ -54,6 +54,14 @@ fn check_many_callers(port: net.Port) {
   if ask(connect(port), "status") != 50 * 300 { panic("a change was lost or repeated") }
 }
 
+fn check_memory_of_changes(port: net.Port) {
+  socket = connect(port)
+  _ = ask(socket, "reset")
+  for id in 1..=10_001 { _ = ask(socket, "#m{id} advance 1") }
+  if ask(socket, "#m2 advance 1") != 2 { panic("fewer than 10,000 changes were remembered") }
+  if ask(socket, "#m1 advance 1") != 10_002 { panic("more than 10,000 changes were remembered") }
+}
+
 fn check_top_speed(port: net.Port) {
   socket = connect(port)
   before = ask(socket, "status")
@@ -66,6 +74,7 @@ fn main() {
   with_server(port, speed: 0, () => {
     check_longest_advance(port)
     check_many_callers(port)
+    check_memory_of_changes(port)
   })
 
   with_server(port, speed: 86_400, () => check_top_speed(port))
