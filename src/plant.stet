@@ -182,6 +182,13 @@ fn Plant.step(edit self) {
       and @last.from_reserve > (old @reserve).bank(old @reserve.duty).amount()
   }
 
+  // The beds' turns are counted in the plant's own seconds, and stand still with no power.
+  claim if @generator.working_bed == old @generator.working_bed {
+    @generator.turn_elapsed == old @generator.turn_elapsed + if @has_power { 1 } else { 0 }
+  } else {
+    @has_power and old @generator.turn_elapsed + 1 >= 30 and @generator.turn_elapsed == 0
+  }
+
   // Each total grows by this second's flow.
   claim has_run_for(1, old self, self)
   claim @meters.made.total == old @meters.made.total + @last.made

@@ -5,7 +5,7 @@ import net
 import ./command { Command, Request, max_advance }
 import ./orders { has_obeyed, obey }
 import ./pace { Pace, Speed }
-import ./plant { Plant }
+import ./plant { Plant, has_run_for, spends_reserve_on_demand }
 import ./status { Status }
 import ./status_rules { shows_no_harm, shows_plant }
 
@@ -32,6 +32,9 @@ pub fn Server.new(speed: Speed, now: MonotonicTime) -> Server {
 
 // Call this before each request, so that a change doesn't reach back into time that has passed.
 pub fn Server.catch_up(edit self, now: MonotonicTime) {
+  claim has_run_for(@plant.seconds - old @plant.seconds, old @plant, @plant)
+  claim spends_reserve_on_demand(@plant.seconds - old @plant.seconds, old @plant, @plant)
+
   @plant.advance(@pace.take_seconds(now, at_most: max_advance))
 }
 
