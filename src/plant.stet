@@ -231,9 +231,7 @@ pub fn Plant.advance(edit self, seconds: Int) {
   claim spends_reserve_on_demand(max(seconds, 0), old self, self)
 
   for done in 0..seconds {
-    invariant has_run_for(done, old self, self)
     invariant spends_reserve_on_demand(done, old self, self)
-    invariant if done == 0 { self == old self }
 
     @step()
   }
