@@ -80,6 +80,14 @@ pub fn Reserve.total(self) -> Amount { @a.amount() + @b.amount() }
 
 pub fn Reserve.room(self) -> Amount { 2 * bank_capacity - @total() }
 
+// The code and its claims both use these readings, so a slip in one would otherwise change both.
+pub proof fn readings_are_true(reserve: Reserve) {
+  claim reserve.bank(:a).amount() == reserve.a.cylinders.gas.amount
+  claim reserve.bank(:b).amount() == reserve.b.cylinders.gas.amount
+  claim reserve.total() == reserve.a.cylinders.gas.amount + reserve.b.cylinders.gas.amount
+  claim reserve.total() + reserve.room() == 240_000 * 60
+}
+
 fn Reserve.draw_from_duty(edit self, wanted: Flow) -> Gas {
   if @duty == :a { @a.draw(wanted) } else { @b.draw(wanted) }
 }
