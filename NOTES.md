@@ -7,6 +7,8 @@
   time to fill cylinders. The simulation has no time of day.
 - **When does a bank count as refilled?** Only when it's full, or the first litre would clear the
   flag. A flagged bank that's partly filled is still used if the wards need it.
+- **When does a bank count as empty?** Only when it has no gas at all. With under a litre left it
+  reads `litres: 0`, since figures are rounded down, but it isn't flagged until that's used too.
 - **Who may call?** The spec has no sign-in, and any caller can cut the power, so the server
   listens only on the loopback address.
 
@@ -18,6 +20,8 @@
 5. The wards never go short while a cylinder holds gas.
 6. The reserve lasts at least as many hours as the plant reports, if demand doesn't rise.
 7. No gas appears or vanishes: all that's made is vented, stored or delivered.
+8. A request changes only what it names, and its reply shows the plant as the request left it, with
+   every figure rounded down. A repeat changes nothing, and gets the first reply.
 
 ## Other rules
 - The compressor fills the standby bank first, and then the one on duty.

@@ -75,26 +75,52 @@ second, so they show a change once a second has passed.
   most 300 L/min, 92% at the generator and 650 kPa in the tank.
 
 ## What's proved, and what's tested
-These are proved for every simulated second, whatever callers have done:
-- Gas below 90% is all vented. None goes into the tank or the cylinders, or to the wards.
+**The plant.** These are proved for every simulated second, whatever callers have done:
+- Gas below 90% is all vented. None goes into the tank or the cylinders, or to the wards. The vent
+  also opens in a power cut, and closes just when the generator is running at 92%.
 - Cylinders are filled only while the tank meets the wards' whole demand, and has enough left to
-  go on meeting it for twenty minutes with no power.
-- The reserve changes banks only when the one on duty is used up and the other holds gas.
+  go on meeting it for twenty minutes with no power. They are filled whenever they have room and
+  the compressor has what it needs.
+- The reserve changes banks only when the one on duty is used up, the other holds gas, and the
+  wards need it.
 - An empty bank is flagged, and stays flagged until it's full again.
 - The wards never go short while a cylinder holds gas.
-- The cylinders hold enough for the hours that are worked out, which are short by under 0.01. They
-  lose only what the wards get from them.
 - No gas appears or vanishes in the running plant: all that's made is vented, stored or delivered.
+  The cylinders lose only what the wards get from them, and each total adds up its flow.
 - The beds swap after no less than 30 seconds of running, and no more than 60.
+
+**The replies.** These are proved from a request's words to the JSON that's handed to the socket:
+- A command is never taken for another, or refused if it's well formed and in range. `demand`,
+  `power` and `replace` change just what they name, `advance` runs for just that long, and `reset`
+  gives the plant that the server began with. `status` and a refused request leave the plant alone.
+- Every field of the status is right for the plant as the request left it, and is rounded down. The
+  hours go by the present demand, and ward pressure by the share of last second's that was met.
+- Each alarm is listed just when the figures beside it call for it.
+- No status shows under 90% at the wards, in the tank, in a bank or from a generator that's
+  `supplying`. None shows a bank with no gas and no flag, or filling while ward pressure is low.
+- The wards don't go short within the `hours` that are reported, whatever callers do next, unless
+  they raise the demand above what it was or reset the plant.
+- A repeat that's still remembered leaves the plant alone, and gets the remembered reply. Its
+  figures and its hours are from the time of the first one.
+- The server sends nothing but these replies, each to the caller that asked.
 
 It's also proved that the program's own arithmetic and indexes can't crash it, until a count or a
 total overflows after millions of simulated years. The totals are checked for that as it runs.
 
-The rest is only tested: that purity falls with demand, that filling does start and finish, the
-alarms and totals, the pace of time, reading requests, spotting repeats, and putting the plant's
-figures into the reply. The model is meant to be plausible, and isn't calibrated to a real plant.
+**The rest is only tested:**
+- In the model: that purity falls with demand, a mixture's exact purity, each turn's length, that
+  the generator recovers and a refill finishes, the reason that an idle compressor gives, what the
+  tank and the banks hold at the start, and that a long advance equals its single seconds.
+- In a request: which datagrams are ignored, splitting one into an id and words, and where the
+  ranges end.
+- In a reply: how the JSON's names and nulls are written, and the order of the alarms.
+- In the server: that each datagram is passed on and its reply is in fact sent, the pace of time,
+  how long a change is remembered, and the exit codes.
+
+The model is meant to be plausible, and isn't calibrated to a real plant.
 
 ## The code
 In src/, plant.stet runs each second, using generator.stet, reserve.stet, gas.stet and the decisions
-in controller.stet. command.stet reads a request, server.stet carries it out, and status.stet builds
-the reply. main.stet has the socket and the clock.
+in controller.stet. command.stet reads a request, orders.stet applies it to the plant, and status.stet
+builds the status, which status_rules.stet describes for the proofs. server.stet joins those up and
+spots repeats. main.stet has the socket and the clock.
