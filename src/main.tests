@@ -178,6 +178,35 @@ test "the plant runs on while nobody calls, at the speed that was chosen" {
   })
 }
 
+// Suspends a server at the top speed for long enough to miss over three simulated weeks.
+fn after_stall(scenario: fn()) {
+  with_server(() => {
+    process = scenarios.start_command("--port 8091 --speed 86400")
+    udp_connect_to("ann", 8091)
+    wait(100ms)
+    process.signal(:stop)
+    wait(22s)
+    process.signal(:cont)
+    scenario()
+  })
+}
+
+test "a power cut that's ordered after a stall doesn't reach back into it" {
+  after_stall(() => {
+    expect ask("power off").seconds >= 22 * 86_400
+    expect ask("status").total_litres.unmet == 0
+  })
+}
+
+test "a reset after a stall isn't followed by the time that was missed" {
+  after_stall(() => {
+    since = checkpoint()
+    expect ask("reset").seconds == 0
+    elapsed = Duration.from_ms(checkpoint().at - since.at)
+    expect ask("status").seconds == (elapsed * 86_400).seconds()
+  })
+}
+
 test "with no speed given, the plant keeps real time" {
   scenarios.run(main, settings: ["--port", "8090"], () => {
     udp_connect_to("ann", 8090)
