@@ -30,6 +30,11 @@ pub fn Server.new(speed: Speed, now: MonotonicTime) -> Server {
   }
 }
 
+// Whether the plant has run for every whole second that's due by this time.
+pub spec fn Server.is_up_to_date(self, now: MonotonicTime) -> Bool {
+  @pace.micros_due(now) < 1_000_000
+}
+
 // Call this before each request, so that a change doesn't reach back into time that has passed.
 pub fn Server.catch_up(edit self, now: MonotonicTime) {
   claim has_run_for(@plant.seconds - old @plant.seconds, old @plant, @plant)
@@ -87,6 +92,9 @@ spec fn Server.first_reply(
 }
 
 pub fn Server.reply_to(edit self, sender: net.Peer, datagram: [u8], now: MonotonicTime) -> Text? {
+  // A change mustn't reach back into time that has passed, and a status mustn't be out of date.
+  proved require @is_up_to_date(now)
+
   claim (result is none) == (Request.read(datagram) is none)
   claim if result is none { @plant == old @plant }
 
