@@ -36,6 +36,18 @@ data Options is cli.Cli {
   speed: Speed = 1,  // simulated seconds for each real one, or 0 to move only when told
 }
 
+// Runs the plant up to the present, and returns that time, or none if it's canceled first. After a
+// stall that can take a while, so a signal to stop is heard between the pieces.
+fn run_to_present(edit server: Server) -> MonotonicTime? {
+  claim if result is some(now) { server.is_up_to_date(now) }
+
+  loop {
+    now = Clock.monotonic()
+    if server.catch_up(now) { return now }
+    if not tasks.yield_now() { return none }
+  }
+}
+
 // One task owns the plant, so requests take effect one at a time, in the order that they arrive.
 // Returns when it's canceled or the socket fails.
 fn serve(socket: net.Socket, speed: Speed) {
@@ -45,8 +57,7 @@ fn serve(socket: net.Socket, speed: Speed) {
 
     // Waking each second keeps work from piling up for the first caller after a quiet spell.
     received = tasks.limit_waits(1s, () => Udp.receive(socket, edit datagram, max_datagram_size))
-    now = Clock.monotonic()
-    server.catch_up(now)
+    now = run_to_present(edit server) else return
     match received {
       :ok(_, sender) => if server.reply_to(sender, datagram, now) is some(reply) {
         _ = Udp.reply(socket, sender, reply)  // A caller that gets no reply asks again.

@@ -178,32 +178,40 @@ test "the plant runs on while nobody calls, at the speed that was chosen" {
   })
 }
 
-// Suspends a server at the top speed for long enough to miss over three simulated weeks.
-fn after_stall(scenario: fn()) {
+// Suspends a server at the top speed, where it misses a simulated week every 7 seconds.
+fn after_stall(length: Duration, scenario: fn(scenarios.HostProcess)) {
   with_server(() => {
     process = scenarios.start_command("--port 8091 --speed 86400")
     udp_connect_to("ann", 8091)
     wait(100ms)
     process.signal(:stop)
-    wait(22s)
+    wait(length)
     process.signal(:cont)
-    scenario()
+    scenario(process)
   })
 }
 
 test "a power cut that's ordered after a stall doesn't reach back into it" {
-  after_stall(() => {
+  after_stall(22s, _ => {
     expect ask("power off").seconds >= 22 * 86_400
     expect ask("status").total_litres.unmet == 0
   })
 }
 
 test "a reset after a stall isn't followed by the time that was missed" {
-  after_stall(() => {
+  after_stall(22s, _ => {
     since = checkpoint()
     expect ask("reset").seconds == 0
     elapsed = Duration.from_ms(checkpoint().at - since.at)
     expect ask("status").seconds == (elapsed * 86_400).seconds()
+  })
+}
+
+test "a signal to stop doesn't wait for a long stall to be made up" {
+  after_stall(24h, process => {
+    process.signal(:term)
+    wait(1s)
+    expect process.exit_code() == 0
   })
 }
 

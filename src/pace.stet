@@ -21,3 +21,6 @@ pub fn Pace.take_seconds(edit self, now: MonotonicTime, at_most: Int) -> Int {
   @owed -= Duration.from_seconds(seconds)
   seconds
 }
+
+// Whether the latest call of `take_seconds` left a whole second untaken.
+pub fn Pace.is_behind(self) -> Bool { @owed >= 1s }

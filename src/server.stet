@@ -35,12 +35,14 @@ pub spec fn Server.is_up_to_date(self, now: MonotonicTime) -> Bool {
   @pace.micros_due(now) < 1_000_000
 }
 
-// Call this before each request, so that a change doesn't reach back into time that has passed.
-pub fn Server.catch_up(edit self, now: MonotonicTime) {
+// Runs the plant for the time that's due, or a week of it, and returns whether that was all.
+pub fn Server.catch_up(edit self, now: MonotonicTime) -> Bool {
+  claim result == @is_up_to_date(now)
   claim has_run_for(@plant.seconds - old @plant.seconds, old @plant, @plant)
   claim spends_reserve_on_demand(@plant.seconds - old @plant.seconds, old @plant, @plant)
 
   @plant.advance(@pace.take_seconds(now, at_most: max_advance))
+  not @pace.is_behind()
 }
 
 fn Reply.line(self) -> Text {
