@@ -75,7 +75,8 @@ fn Server.carry_out(edit self, order: Command, id: Text?) -> Text {
 fn Server.carry_out_once(edit self, change: Change, now: MonotonicTime) -> Text {
   claim lru.value_of(@replies, change) == result
 
-  if @replies.get(change, now) is some(reply) { return reply }
+  // Peeking keeps the changes in the order that they expire, so the oldest is the one pushed out.
+  if @replies.peek_index(change, now) is some(index) { return @replies.value(index) }
   reply = @carry_out(change.order, change.id)
   _ = @replies.put(change, reply, weight: 1, expires: now + remember_for)
   reply

@@ -20,3 +20,13 @@ test "repeats of older changes don't push out one that's still within its minute
   _ = server.ask("#y advance 0", start + 61s)
   expect server.ask("#x advance 60", start + 62s) == 60
 }
+
+test "a change that's made again after its minute is remembered as the newest" {
+  start = Clock.monotonic()
+  var server = Server.new(0, start)
+  expect server.ask("#x advance 60", start) == 60
+  server.send_changes(9999, start + 30s)
+  expect server.ask("#x advance 60", start + 60s) == 120
+  _ = server.ask("#y advance 0", start + 61s)
+  expect server.ask("#x advance 60", start + 62s) == 120
+}
