@@ -112,6 +112,24 @@ test "a day without power empties both banks, and a delivery brings the wards ba
   })
 }
 
+test "a bank that reads 0 litres is flagged, even with a trace of gas left in it" {
+  with_server(() => {
+    // This leaves a sixtieth of a litre in bank b.
+    for request in ["power off", "demand 10000", "advance 1490", "demand 3799", "advance 1"] {
+      _ = ask(request)
+    }
+
+    seen = ask("demand 0")
+    expect (seen.reserve.b.litres, seen.reserve.b.is_flagged_empty) == (0, true)
+    expect seen.alarms == [:reserve_low, :on_reserve, :power_off, :bank_a_empty, :bank_b_empty]
+
+    // Bank a is filled first, and then bank b is part of the way there.
+    _ = ask("power on")
+    refilling = ask("advance 86400").reserve.b
+    expect 0 < refilling.litres < 120_000 and refilling.is_flagged_empty
+  })
+}
+
 test "the hours in the reply to a surge are really there" {
   with_server(() => {
     for request in ["power off", "advance 3600"] { _ = ask(request) }
