@@ -95,9 +95,9 @@ spec fn shows_totals(shown: Totals, plant: Plant) -> Bool {
 spec fn has_right_alarms(shown: Status) -> Bool {
   listed = shown.alarms
   banks = shown.reserve
-  has_no_gas = banks.a.purity_percent is none and banks.b.purity_percent is none
+  both_read_empty = banks.a.litres == 0 and banks.b.litres == 0
   listed.has(:low_ward_pressure) == (shown.wards.pressure_kpa < 400)
-    and listed.has(:reserve_low) == (has_no_gas or (banks.hours is some(hours) and hours < 4))
+    and listed.has(:reserve_low) == (both_read_empty or (banks.hours is some(hours) and hours < 4))
     and listed.has(:on_reserve) == (banks.flow_lpm > 0)
     and listed.has(:power_off) == (not shown.has_power)
     and listed.has(:weak_gas) == (shown.generator.state == :venting)
@@ -125,8 +125,7 @@ spec fn is_fit_to_breathe(purity: Hundredths?) -> Bool {
 }
 
 spec fn is_safe_bank(shown: BankStatus) -> Bool {
-  is_fit_to_breathe(shown.purity_percent)
-    and (shown.purity_percent is not none or shown.is_flagged_empty)
+  is_fit_to_breathe(shown.purity_percent) and (shown.litres > 0 or shown.is_flagged_empty)
 }
 
 // Whether a status, taken by itself, is free of the things that a dashboard must never see: weak
