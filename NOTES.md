@@ -7,8 +7,9 @@
   time to fill cylinders. The simulation has no time of day.
 - **When does a bank count as refilled?** Only when it's full, or the first litre would clear the
   flag. A flagged bank that's partly filled is still used if the wards need it.
-- **When does a bank count as empty?** Only when it has no gas at all. With under a litre left it
-  reads `litres: 0`, since figures are rounded down, but it isn't flagged until that's used too.
+- **When does a bank count as empty?** When it reads `litres: 0`, which is under a litre, since
+  figures are rounded down. The wards still get that trace before the reserve changes banks. With
+  under 8 litres a bank already reads 0 kPa, but isn't flagged for that.
 - **Who may call?** The spec has no sign-in, and any caller can cut the power, so the server
   listens only on the loopback address.
 

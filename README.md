@@ -54,7 +54,7 @@ second, so they show a change once a second has passed.
 | Field | What it holds |
 |-|-|
 | `seconds`, `has_power` | The simulated time, and whether the power is on |
-| `alarms` | Any of `low_ward_pressure`, `reserve_low` (under 4 hours, or no gas), `on_reserve`, `power_off`, `weak_gas` (venting), `bank_a_empty` and `bank_b_empty`, in that order |
+| `alarms` | Any of `low_ward_pressure`, `reserve_low` (under 4 hours, or both banks at 0 litres), `on_reserve`, `power_off`, `weak_gas` (venting), `bank_a_empty` and `bank_b_empty`, in that order |
 | `wards` | `demand_lpm`, `flow_lpm`, `pressure_kpa` (normally 400) and `purity_percent` (null with no flow) |
 | `generator` | `state` (`supplying`, `venting` or `stopped`), `flow_lpm`, `vented_lpm`, `purity_percent`, `working_bed` (`left` or `right`), `turn_elapsed_seconds`, `turn_length_seconds`, and each bed's nitrogen as `working_load_percent` and `resting_load_percent` |
 | `tank` | `pressure_kpa` (700 when full) and `purity_percent` |
@@ -97,7 +97,7 @@ second, so they show a change once a second has passed.
   hours go by the present demand, and ward pressure by the share of last second's that was met.
 - Each alarm is listed just when the figures beside it call for it.
 - No status shows under 90% at the wards, in the tank, in a bank or from a generator that's
-  `supplying`. None shows a bank with no gas and no flag, or filling while ward pressure is low.
+  `supplying`. None shows an unflagged bank at 0 litres, or filling while ward pressure is low.
 - The wards don't go short within the `hours` that are reported, whatever callers do next, unless
   they raise the demand above what it was or reset the plant.
 - A repeat that's still remembered leaves the plant alone, and gets the remembered reply. Its

@@ -16,7 +16,7 @@ pub type Alarm =
 fn is_raised(alarm: Alarm, plant: Plant) -> Bool {
   match alarm {
     :low_ward_pressure => plant.last.to_wards.amount < plant.last.demand
-    :reserve_low => plant.reserve.total() == 0
+    :reserve_low => plant.reserve.is_empty()
       or (plant.reserve.hundredths_of_hours(plant.demand) is some(n)
         and n < 100 * low_reserve_hours)
     :on_reserve => plant.last.from_reserve > 0

@@ -4,7 +4,7 @@
 //                 |        |             ^
 //                vent  compressor -> reserve
 import ./controller { Compressor, Readings, Route }
-import ./gas { Amount, Flow, Gas, Vessel, percent }
+import ./gas { Amount, Flow, Gas, Vessel, litre, percent }
 import ./generator { Generator }
 import ./meters { Meters }
 import ./reserve { Reserve, Side, keeps_flag }
@@ -45,6 +45,9 @@ pub type Plant {
   // Gas below the purity limit never goes to the wards.
   claim @last.to_wards.purity >= 90 * percent
   claim if @generator.purity < 90 * percent { @route == :vent }
+
+  // The standby bank never holds just a trace, so the reserve can't change to one that reads empty.
+  claim not (0 < @reserve.standby().amount() < litre)
 
   // The cylinders are never filled at the wards' expense.
   claim if @last.filled > 0 {
@@ -177,7 +180,7 @@ fn Plant.step(edit self) {
   // The reserve's own rules hold over the whole second, and not just in each call that it gets.
   claim keeps_flag(old @reserve.a, @reserve.a) and keeps_flag(old @reserve.b, @reserve.b)
   claim if @reserve.duty != old @reserve.duty {
-    (old @reserve).bank(@reserve.duty).amount() > 0
+    (old @reserve).bank(@reserve.duty).amount() >= litre
       and @reserve.bank(old @reserve.duty).amount() == 0
       and @last.from_reserve > (old @reserve).bank(old @reserve.duty).amount()
   }

@@ -123,7 +123,7 @@ fn Plant.step_and_check(edit self) {
     before = was.reserve.bank(side)
     after = @reserve.bank(side)
     is_full = after.amount() == reserve.bank_capacity
-    expect after.is_flagged == (after.amount() == 0 or (before.is_flagged and not is_full))
+    expect after.is_flagged == (after.amount() < 60 or (before.is_flagged and not is_full))
     if after.amount() > before.amount() { expect @ward_kpa() == 400 and @tank_kpa() >= 649 }
   }
 

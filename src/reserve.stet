@@ -16,7 +16,7 @@ fn Side.other(self) -> Side {
 pub type Bank { pub readonly cylinders: Vessel, pub readonly is_flagged: Bool }
   where cylinders.capacity == bank_capacity
   // An empty bank is always flagged, and a full one never is.
-  claim if @cylinders.gas.amount == 0 { @is_flagged }
+  claim if @cylinders.gas.amount < litre { @is_flagged }
   claim if @cylinders.gas.amount == bank_capacity { not @is_flagged }
 
 fn Bank.bought() -> Bank {
@@ -28,7 +28,7 @@ pub fn Bank.amount(self) -> Amount { @cylinders.gas.amount }
 // Gives as much as it can of what's wanted.
 fn Bank.draw(edit self, wanted: Flow) -> Gas {
   drawn = @cylinders.release(min(wanted, @amount()))
-  if @cylinders.gas.amount == 0 { @is_flagged = true }
+  if @cylinders.is_empty() { @is_flagged = true }
   drawn
 }
 
@@ -44,8 +44,8 @@ fn Bank.fill(edit self, gas: Gas) -> Gas {
 
 // A flag goes up only on an empty bank, and comes down only on a full one.
 pub spec fn keeps_flag(was: Bank, now: Bank) -> Bool {
-  now.is_flagged == was.is_flagged
-    or now.cylinders.gas.amount == if now.is_flagged { 0 } else { bank_capacity }
+  held = now.cylinders.gas.amount
+  now.is_flagged == was.is_flagged or if now.is_flagged { held < 60 } else { held == bank_capacity }
 }
 
 pub type Reserve {
@@ -72,13 +72,15 @@ pub fn Reserve.bank(self, side: Side) -> Bank {
   if side == :a { @a } else { @b }
 }
 
-spec fn Reserve.standby(self) -> Bank {
+pub spec fn Reserve.standby(self) -> Bank {
   if @duty == :a { @b } else { @a }
 }
 
 pub fn Reserve.total(self) -> Amount { @a.amount() + @b.amount() }
 
 pub fn Reserve.room(self) -> Amount { 2 * bank_capacity - @total() }
+
+pub fn Reserve.is_empty(self) -> Bool { @a.cylinders.is_empty() and @b.cylinders.is_empty() }
 
 // The code and its claims both use these readings, so a slip in one would otherwise change both.
 pub proof fn readings_are_true(reserve: Reserve) {

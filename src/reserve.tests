@@ -5,8 +5,10 @@ fn Reserve.drain(edit self, amount: Int) {
 
 test "the standby bank takes over with no gap" {
   var reserve = Reserve.new()
-  reserve.drain(bank_capacity - 30)
+  reserve.drain(bank_capacity - 60)
   expect reserve.duty == :a and not reserve.a.is_flagged
+  expect reserve.draw(30).amount == 30
+  expect reserve.duty == :a and reserve.a.is_flagged
   expect reserve.draw(100).amount == 100
   expect reserve.duty == :b and reserve.a.is_flagged and reserve.b.amount() == bank_capacity - 70
 }
