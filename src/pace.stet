@@ -7,9 +7,9 @@ pub type Pace { speed: Speed, checked_at: MonotonicTime, owed: Duration = 0s }
 
 pub fn Pace.new(speed: Speed, now: MonotonicTime) -> Pace { Pace { speed, checked_at: now } }
 
-// The simulated microseconds that are due by this time and haven't been taken.
-pub spec fn Pace.micros_due(self, now: MonotonicTime) -> Int {
-  @owed.micros() + (now - @checked_at).micros() * @speed
+// The simulated time that's due by now and hasn't been taken.
+pub spec fn Pace.time_due(self, now: MonotonicTime) -> Duration {
+  @owed + (now - @checked_at) * @speed
 }
 
 // Returns the whole seconds that are due, up to `at_most`. The rest are kept for the next call, so

@@ -31,15 +31,20 @@ pub fn Server.new(speed: Speed, now: MonotonicTime) -> Server {
 }
 
 // Whether the plant has run for every whole second that's due by this time.
-pub spec fn Server.is_up_to_date(self, now: MonotonicTime) -> Bool {
-  @pace.micros_due(now) < 1_000_000
-}
+pub spec fn Server.is_up_to_date(self, now: MonotonicTime) -> Bool { @pace.time_due(now) < 1s }
 
 // Runs the plant for the time that's due, or a week of it, and returns whether that was all.
 pub fn Server.catch_up(edit self, now: MonotonicTime) -> Bool {
   claim result == @is_up_to_date(now)
   claim has_run_for(@plant.seconds - old @plant.seconds, old @plant, @plant)
   claim spends_reserve_on_demand(@plant.seconds - old @plant.seconds, old @plant, @plant)
+
+  // No time is dropped or run twice: what was due has either been run or is still due.
+  claim if (old @pace).time_due(now) >= 0s {
+    @pace.time_due(now) >= 0s
+      and (@plant.seconds - old @plant.seconds) * 1_000_000 + @pace.time_due(now).micros()
+        == (old @pace).time_due(now).micros()
+  }
 
   @plant.advance(@pace.take_seconds(now, at_most: max_advance))
   not @pace.is_behind()
