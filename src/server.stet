@@ -23,6 +23,8 @@ pub type Server { plant: Plant, pace: Pace, replies: Lru<Change, Text> }
   claim @replies.max_entries == 10_000 and @replies.max_weight == 10_000
 
 pub fn Server.new(speed: Speed, now: MonotonicTime) -> Server {
+  claim result.plant == Plant.new()
+
   Server {
     plant: Plant.new(),
     pace: Pace.new(speed, now),
@@ -99,6 +101,16 @@ spec fn Server.first_reply(
   lru.live_value_of(@replies, Change { sender, id: try id, order }, now)
 }
 
+// Whether this datagram, from this sender, asks for this change.
+spec fn is_sent_as(change: Change, sender: net.Peer, datagram: [u8]) -> Bool {
+  change.sender == sender
+    and change.order != :status
+    and Request.read(datagram) is some(asked)
+    and asked.id == change.id
+    and asked.command() returns wanted
+    and wanted == change.order
+}
+
 pub fn Server.reply_to(edit self, sender: net.Peer, datagram: [u8], now: MonotonicTime) -> Text? {
   // A change mustn't reach back into time that has passed, and a status mustn't be out of date.
   proved require @is_up_to_date(now)
@@ -121,6 +133,15 @@ pub fn Server.reply_to(edit self, sender: net.Peer, datagram: [u8], now: Monoton
       has_obeyed(wanted, old @plant, @plant)
         and result is some(line)
         and reports(line, asked.id, @plant)
+    }
+  }
+
+  // A change is remembered with the reply that it got, and no other remembered reply is altered.
+  claim every change: Change {
+    if is_sent_as(change, sender, datagram) {
+      lru.value_of(@replies, change) == result
+    } else {
+      lru.keeps_or_loses(@replies, old @replies, change)
     }
   }
 
