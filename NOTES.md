@@ -10,6 +10,12 @@
 - **When does a bank count as empty?** When it reads `litres: 0`, which is under a litre, since
   figures are rounded down. The wards still get that trace before the reserve changes banks. With
   under 8 litres a bank already reads 0 kPa, but isn't flagged for that.
+- **Should the generator hold back in a surge?** It follows the demand until its gas is too weak,
+  vents, and tries again. So it gives a steady 630 L/min when asked for 630, but averages about 470
+  when asked for 800, and the banks drain faster. It could instead stop at what it can keep up.
+- **Should the tank refill on a busy day?** From a demand of 500 L/min up, the generator makes only
+  what the wards take, so a tank that a power cut drained stays at 420 kPa, with no alarm. It could
+  instead run a little over the demand.
 - **Who may call?** The spec has no sign-in, and any caller can cut the power, so the server
   listens only on the loopback address.
 
@@ -23,6 +29,7 @@
 7. No gas appears or vanishes: all that's made is vented, stored or delivered.
 8. A request changes only what it names, and its reply shows the plant as the request left it, with
    every figure rounded down. A repeat changes nothing, and gets the first reply.
+9. A request takes effect at the present, and never in time that has already passed.
 
 ## Other rules
 - The compressor fills the standby bank first, and then the one on duty.
@@ -34,5 +41,9 @@
 - The generator makes at most 800 L/min, and 150 while it vents.
 - A bed's turn is shortened if the flow rises partway through, but isn't lengthened if it falls.
 - When the wards go short, their pressure falls in step with the share of their demand that's unmet.
-- `reset` doesn't forget the ids of earlier changes.
+- `reset` doesn't forget the ids of earlier changes. Nor does it restart the second that's under
+  way, so the first one after it may come early.
+- A `#` by itself is an empty id, and not a comment: `# power off` cuts the power.
+- A server that was suspended makes up all the time that it missed before it answers again.
+- `--port 0` listens at a port that the system picks, and doesn't say which.
 - The exit code is 0 after a signal to stop, 2 for a bad option, and 1 if the port can't be used.

@@ -43,8 +43,9 @@ if it's too long, isn't UTF-8, or doesn't begin with a letter or `#`.
 
 Datagrams can be lost or duplicated, so a request may begin with an id of your choice, as in
 `#17 advance 60`, and its reply then has `"id":"17"`. If the same change comes again with the same id
-from the same socket, it gets the first reply and isn't made twice. The server remembers a change
-for a real minute, and keeps at most 10,000.
+from the same address and port, it gets the first reply and isn't made twice. The server remembers a
+change for a real minute, or until 10,000 newer ones have come. A new socket may be given the port
+of one that just closed, so don't start each one's ids from 1.
 
 ## The status
 Pressures are in kPa above the atmosphere, flows (`_lpm`) in litres a minute, and every figure is
@@ -65,7 +66,7 @@ second, so they show a change once a second has passed.
 
 ## How the plant behaves
 - **The beds** swap every 60 seconds when idle, and every 30 from their rated 500 L/min up. They give
-  about 95% oxygen at 200 L/min and 93% at 500, and drop below the 90% limit at about 640.
+  about 95% oxygen at 200 L/min and 93% at 500, and drop below the 90% limit just above 630.
 - **The vent** opens below 90%, and closes at 92%. Meanwhile the generator runs gently, to clean its
   beds. After a long power cut that takes a few minutes, and in a surge it happens over and over.
 - **The tank** feeds the wards down to 420 kPa, which takes 42 minutes at 200 L/min with no power.
@@ -100,8 +101,10 @@ second, so they show a change once a second has passed.
   `supplying`. None shows an unflagged bank at 0 litres, or filling while ward pressure is low.
 - The wards don't go short within the `hours` that are reported, whatever callers do next, unless
   they raise the demand above what it was or reset the plant.
-- A repeat that's still remembered leaves the plant alone, and gets the remembered reply. Its
-  figures and its hours are from the time of the first one.
+- A change with an id is remembered with its reply. A repeat that's still remembered leaves the
+  plant alone and gets that reply, so its figures and its hours are from the time of the first one.
+- No request is answered while a whole simulated second is still due, even after a stall, and
+  catching up drops none of that time.
 - The server sends nothing but these replies, each to the caller that asked.
 
 It's also proved that the program's own arithmetic and indexes can't crash it, until a count or a
@@ -114,8 +117,8 @@ total overflows after millions of simulated years. The totals are checked for th
 - In a request: which datagrams are ignored, splitting one into an id and words, and where the
   ranges end.
 - In a reply: how the JSON's names and nulls are written, and the order of the alarms.
-- In the server: that each datagram is passed on and its reply is in fact sent, the pace of time,
-  how long a change is remembered, and the exit codes.
+- In the server: that each datagram is passed on and its reply is in fact sent, that the time due
+  follows `--speed` and the real clock, how long a change is remembered, and the exit codes.
 
 The model is meant to be plausible, and isn't calibrated to a real plant.
 
