@@ -71,14 +71,26 @@ second, so they show a change once a second has passed.
   beds. After a long power cut that takes a few minutes, and in a surge it happens over and over.
 - **The tank** feeds the wards down to 420 kPa, which takes 42 minutes at 200 L/min with no power.
   The reserve makes up what it can't give, and ward pressure falls only when that's used up too.
+- **The generator** refills the tank by aiming above the demand, as the table below shows, but makes
+  no more than the tank has room for. From a demand of 600 L/min up, the tank doesn't refill.
 - **Each bank** holds 120,000 litres. The other takes over when the one on duty runs dry.
 - **The compressor** moves 100 L/min from the tank into the banks. It needs power, a demand of at
   most 300 L/min, 92% at the generator and 650 kPa in the tank.
+
+| Demand, in L/min | What the generator aims for while it supplies |
+|-|-|
+| up to 450 | 500 |
+| 451 to 550 | the demand plus 50 |
+| 551 to 600 | 600 |
+| over 600 | the demand, up to 800 |
 
 ## What's proved, and what's tested
 **The plant.** These are proved for every simulated second, whatever callers have done:
 - Gas below 90% is all vented. None goes into the tank or the cylinders, or to the wards. The vent
   also opens in a power cut, and closes just when the generator is running at 92%.
+- While it supplies, the generator makes what the table says, or what the tank has room for. With
+  the demand under 600 L/min and the tank under 699 kPa, each whole second of that leaves more gas
+  in the tank.
 - Cylinders are filled only while the tank meets the wards' whole demand, and has enough left to
   go on meeting it for twenty minutes with no power. They are filled whenever they have room and
   the compressor has what it needs.

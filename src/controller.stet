@@ -13,6 +13,11 @@ const tank_floor: Amount = 420 * tank_gas_per_kpa
 const max_generator_flow: Flow = 800
 const recovery_flow: Flow = 150
 
+// To refill the tank, the generator runs this far over the demand, up to a flow that it can keep up
+// without its gas going weak.
+const refill_margin: Flow = 50
+const max_refill_flow: Flow = 600
+
 // This is above the limit, so that the vent doesn't chatter, and filling stops before it opens.
 const good_purity: Purity = 92 * percent
 
@@ -33,12 +38,18 @@ pub fn next_route(route: Route, purity: Purity) -> Route {
   if purity < purity_limit { :vent } else if purity >= good_purity { :tank } else { route }
 }
 
-// The generator replaces what has left the tank. Only the wards' own demand can push it past its
-// rating, and while it vents it runs gently, so that the beds come clean.
+// Only the wards' own demand can push the generator past the flow for a refill.
+fn generator_aim(demand: Flow) -> Flow {
+  for_tank = min(demand + refill_margin, max_refill_flow)
+  max(demand, for_tank).clamp(rated_flow, max_generator_flow)
+}
+
+// The generator replaces what has left the tank. While it vents it runs gently, so that the beds
+// come clean.
 pub fn generator_flow(route: Route, demand: Flow, tank_room: Amount) -> Flow {
   match route {
     :vent => recovery_flow
-    :tank => min(demand.clamp(rated_flow, max_generator_flow), tank_room)
+    :tank => min(generator_aim(demand), tank_room)
   }
 }
 

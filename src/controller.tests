@@ -1,3 +1,17 @@
+test generator_flow {
+  :tank, 0, 9999      => 500
+  :tank, 450, 9999    => 500
+  :tank, 451, 9999    => 501
+  :tank, 550, 9999    => 600
+  :tank, 551, 9999    => 600
+  :tank, 600, 9999    => 600
+  :tank, 601, 9999    => 601
+  :tank, 800, 9999    => 800
+  :tank, 10_000, 9999 => 800
+  :tank, 550, 570     => 570
+  :vent, 550, 9999    => 150
+}
+
 test "the compressor gives the first reason not to fill" {
   var readings = Readings {
     has_power: false,

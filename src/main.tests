@@ -166,6 +166,67 @@ test "the compressor refills an emptied bank in quiet hours" {
   })
 }
 
+// Starts again at this demand, cuts the power for an hour, and returns the status as the cut ends.
+fn cut_power_for_an_hour(demand: Int) -> Status {
+  for request in ["reset", "demand {demand}", "power off"] { _ = ask(request) }
+  drained = ask("advance 3600")
+  _ = ask("power on")
+  drained
+}
+
+test "the tank refills after a power cut on a busy day" {
+  with_server(() => {
+    drained = cut_power_for_an_hour(demand: 550)
+    expect drained.tank.pressure_kpa == 420
+
+    rising = ask("advance 3600")
+    expect (rising.generator.flow_lpm, rising.tank.pressure_kpa) == (600, 514)
+    expect rising.reserve.a.litres == 93_712 and rising.alarms == []
+
+    full = ask("advance 7200")
+    expect (full.generator.flow_lpm, full.tank.pressure_kpa) == (550, 699)
+    expect full.total_litres.vented == 457
+  })
+}
+
+test "a refill runs at 50 L/min over the demand, but at no less than the generator's rating" {
+  (demand, flow, pressure) = each((480, 530, 514), (400, 500, 609))
+  with_server(() => {
+    _ = cut_power_for_an_hour(demand)
+    seen = ask("advance 3600")
+    expect (seen.generator.flow_lpm, seen.tank.pressure_kpa) == (flow, pressure)
+  })
+}
+
+test "the generator doesn't go past 600 L/min for the tank's sake" {
+  with_server(() => {
+    _ = cut_power_for_an_hour(demand: 580)
+    rising = ask("advance 3600")
+    expect (rising.generator.flow_lpm, rising.tank.pressure_kpa) == (600, 457)
+
+    full = ask("advance 82800")
+    expect (full.generator.flow_lpm, full.tank.pressure_kpa) == (580, 699) and full.alarms == []
+  })
+}
+
+test "from a demand of 600 L/min up, the tank doesn't refill" {
+  demand = each(600, 620)
+  with_server(() => {
+    _ = cut_power_for_an_hour(demand)
+    seen = ask("advance 86400")
+    expect (seen.generator.flow_lpm, seen.tank.pressure_kpa) == (demand, 420)
+  })
+}
+
+test "the generator doesn't hold back in a surge" {
+  with_server(() => {
+    _ = ask("demand 750")
+    seen = ask("advance 3600")
+    expect (seen.total_litres.made, seen.total_litres.vented) == (33_010, 3375)
+    expect seen.reserve.a.litres == 113_032
+  })
+}
+
 test "the totals show what happened between two polls" {
   with_server(() => {
     _ = ask("power off")

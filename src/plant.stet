@@ -42,6 +42,8 @@ pub type Plant {
   pub readonly last: Flows = no_flows,
   pub readonly meters: Meters = Meters {},
 }
+  claim @tank.capacity == 700 * 30 * 60
+
   // Gas below the purity limit never goes to the wards.
   claim @last.to_wards.purity >= 90 * percent
   claim if @generator.purity < 90 * percent { @route == :vent }
@@ -125,6 +127,16 @@ pub spec fn has_run_for(seconds: Int, was: Plant, now: Plant) -> Bool {
     and delivered + unmet == was.demand * seconds
 }
 
+// The generator's aim at each demand, as README.md's table gives it.
+spec fn aim_at(demand: Flow) -> Int {
+  match demand {
+    0..=450 => 500
+    451..=550 => demand + 50
+    551..=600 => 600
+    else => min(demand, 800)
+  }
+}
+
 // Simulates one second.
 fn Plant.step(edit self) {
   // Weak gas is vented, all of it.
@@ -138,6 +150,16 @@ fn Plant.step(edit self) {
   // The generator makes nothing without power, 150 L/min while it vents, and never over 800.
   claim if not @has_power { @last.made == 0 } else if old @route == :vent { @last.made == 150 }
   claim @last.vented <= @last.made <= 800
+
+  // Otherwise it makes what it aims for, or as much of that as the tank has room for.
+  claim if @has_power and old @route == :tank {
+    @last.made == min(aim_at(@demand), 700 * 30 * 60 - old @tank.gas.amount)
+  }
+
+  // Under 600 L/min, each whole second of supply leaves more in a tank that's under 699 kPa.
+  claim if old @route == :tank and @route == :tank and @demand < 600 {
+    if old @tank.gas.amount < 699 * 30 * 60 { @tank.gas.amount > old @tank.gas.amount }
+  }
 
   // No gas appears or vanishes.
   claim @stored() + @last.to_wards.amount + @last.vented == (old self).stored() + @last.made

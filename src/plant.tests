@@ -129,6 +129,10 @@ fn Plant.step_and_check(edit self) {
 
   if @reserve.duty != was.reserve.duty { expect was.reserve.bank(@reserve.duty).amount() > 0 }
   if @tank.gas.amount > was.tank.gas.amount { expect @generator.purity >= 90 * percent }
+  if was.route == :tank and @route == :tank and @demand < 600 and was.tank_kpa() < 699 {
+    expect @tank.gas.amount > was.tank.gas.amount
+  }
+
   if @ward_kpa() < 400 { expect @reserve.total() == 0 and @tank_kpa() == 420 }
 }
 
