@@ -55,7 +55,7 @@ second, so they show a change once a second has passed.
 | Field | What it holds |
 |-|-|
 | `seconds`, `has_power` | The simulated time, and whether the power is on |
-| `alarms` | Any of `low_ward_pressure`, `reserve_low` (under 4 hours, or both banks at 0 litres), `on_reserve`, `power_off`, `weak_gas` (venting), `bank_a_empty` and `bank_b_empty`, in that order |
+| `alarms` | Any of `low_ward_pressure`, `reserve_low` (under 4 hours, or both banks at 0 litres), `on_reserve`, `low_tank_pressure` (under 500 kPa), `power_off`, `weak_gas` (venting), `bank_a_empty` and `bank_b_empty`, in that order |
 | `wards` | `demand_lpm`, `flow_lpm`, `pressure_kpa` (normally 400) and `purity_percent` (null with no flow) |
 | `generator` | `state` (`supplying`, `venting` or `stopped`), `flow_lpm`, `vented_lpm`, `purity_percent`, `working_bed` (`left` or `right`), `turn_elapsed_seconds`, `turn_length_seconds`, and each bed's nitrogen as `working_load_percent` and `resting_load_percent` |
 | `tank` | `pressure_kpa` (700 when full) and `purity_percent` |
@@ -72,7 +72,8 @@ second, so they show a change once a second has passed.
 - **The tank** feeds the wards down to 420 kPa, which takes 42 minutes at 200 L/min with no power.
   The reserve makes up what it can't give, and ward pressure falls only when that's used up too.
 - **The generator** refills the tank by aiming above the demand, as the table below shows, but makes
-  no more than the tank has room for. From a demand of 600 L/min up, the tank doesn't refill.
+  no more than the tank has room for. From a demand of 600 L/min up, the tank doesn't refill,
+  so `low_tank_pressure` stays on after a long cut until the demand falls.
 - **Each bank** holds 120,000 litres. The other takes over when the one on duty runs dry.
 - **The compressor** moves 100 L/min from the tank into the banks. It needs power, a demand of at
   most 300 L/min, 92% at the generator and 650 kPa in the tank.

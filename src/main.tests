@@ -67,7 +67,7 @@ test "a reply has the names and the nulls that a dashboard is told to expect" {
     for request in ["power off", "advance 43200", "power on", "advance 60"] { _ = ask(request) }
     pieces = [
       `{"status":{"seconds":43260,"has_power":true,`,
-      `"alarms":["on_reserve","weak_gas","bank_a_empty"],`,
+      `"alarms":["on_reserve","low_tank_pressure","weak_gas","bank_a_empty"],`,
       `"wards":{"demand_lpm":0,"flow_lpm":200,"pressure_kpa":400,"purity_percent":99.50},`,
       `"generator":{"state":"venting","flow_lpm":150,"vented_lpm":150,"purity_percent":68.21,`,
       `"working_bed":"left","turn_elapsed_seconds":9,"turn_length_seconds":51,`,
@@ -121,7 +121,8 @@ test "a bank that reads 0 litres is flagged, even with a trace of gas left in it
 
     seen = ask("demand 0")
     expect (seen.reserve.b.litres, seen.reserve.b.is_flagged_empty) == (0, true)
-    expect seen.alarms == [:reserve_low, :on_reserve, :power_off, :bank_a_empty, :bank_b_empty]
+    expect seen.alarms
+      == [:reserve_low, :on_reserve, :low_tank_pressure, :power_off, :bank_a_empty, :bank_b_empty]
 
     // Bank a is filled first, and then bank b is part of the way there.
     _ = ask("power on")
@@ -178,6 +179,7 @@ test "the tank refills after a power cut on a busy day" {
   with_server(() => {
     drained = cut_power_for_an_hour(demand: 550)
     expect drained.tank.pressure_kpa == 420
+    expect drained.alarms == [:on_reserve, :low_tank_pressure, :power_off]
 
     rising = ask("advance 3600")
     expect (rising.generator.flow_lpm, rising.tank.pressure_kpa) == (600, 514)
@@ -203,6 +205,7 @@ test "the generator doesn't go past 600 L/min for the tank's sake" {
     _ = cut_power_for_an_hour(demand: 580)
     rising = ask("advance 3600")
     expect (rising.generator.flow_lpm, rising.tank.pressure_kpa) == (600, 457)
+    expect rising.alarms == [:low_tank_pressure]
 
     full = ask("advance 82800")
     expect (full.generator.flow_lpm, full.tank.pressure_kpa) == (580, 699) and full.alarms == []
@@ -215,6 +218,7 @@ test "from a demand of 600 L/min up, the tank doesn't refill" {
     _ = cut_power_for_an_hour(demand)
     seen = ask("advance 86400")
     expect (seen.generator.flow_lpm, seen.tank.pressure_kpa) == (demand, 420)
+    expect seen.alarms == [:low_tank_pressure]
   })
 }
 
@@ -223,7 +227,36 @@ test "the generator doesn't hold back in a surge" {
     _ = ask("demand 750")
     seen = ask("advance 3600")
     expect (seen.total_litres.made, seen.total_litres.vented) == (33_010, 3375)
-    expect seen.reserve.a.litres == 113_032
+    expect seen.reserve.a.litres == 113_032 and seen.alarms == [:low_tank_pressure]
+  })
+}
+
+test "the tank's alarm is listed just while it reads under 500 kPa" {
+  with_server(() => {
+    _ = ask("power off")
+    at_limit = ask("advance 1799")
+    expect at_limit.tank.pressure_kpa == 500 and at_limit.alarms == [:power_off]
+
+    low = ask("advance 1")
+    expect low.tank.pressure_kpa == 499 and low.alarms == [:low_tank_pressure, :power_off]
+
+    _ = ask("power on")
+    recovered = ask("advance 600")
+    expect recovered.tank.pressure_kpa == 548 and recovered.alarms == []
+  })
+}
+
+test "with all the gas gone, the tank's alarm comes between the reserve's and the power's" {
+  with_server(() => {
+    for request in ["demand 10000", "power off"] { _ = ask(request) }
+    expect ask("advance 1600").alarms == [
+      :low_ward_pressure,
+      :reserve_low,
+      :low_tank_pressure,
+      :power_off,
+      :bank_a_empty,
+      :bank_b_empty,
+    ]
   })
 }
 

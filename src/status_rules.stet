@@ -99,6 +99,7 @@ spec fn has_right_alarms(shown: Status) -> Bool {
   listed.has(:low_ward_pressure) == (shown.wards.pressure_kpa < 400)
     and listed.has(:reserve_low) == (both_read_empty or (banks.hours is some(hours) and hours < 4))
     and listed.has(:on_reserve) == (banks.flow_lpm > 0)
+    and listed.has(:low_tank_pressure) == (shown.tank.pressure_kpa < 500)
     and listed.has(:power_off) == (not shown.has_power)
     and listed.has(:weak_gas) == (shown.generator.state == :venting)
     and listed.has(:bank_a_empty) == banks.a.is_flagged_empty
