@@ -45,7 +45,8 @@ Datagrams can be lost or duplicated, so a request may begin with an id of your c
 `#17 advance 60`, and its reply then has `"id":"17"`. If the same change comes again with the same id
 from the same address and port, it gets the first reply and isn't made twice. The server remembers a
 change for a real minute, or until 10,000 newer ones have come. A new socket may be given the port
-of one that just closed, so don't start each one's ids from 1.
+of one that just closed, so don't start each one's ids from 1. An id can't be empty, so a request
+such as `# power off` gets an error with no `id`, and changes nothing.
 
 ## The status
 Pressures are in kPa above the atmosphere, flows (`_lpm`) in litres a minute, and every figure is

@@ -16,6 +16,7 @@ pub type Command =
   | reset
 
 pub table Refusal | message: Str {
+  missing_id      | "an id is missing after the #"
   unknown_command | "the commands are status, demand, power, replace, advance and reset"
   bad_status      | "status takes nothing after it"
   bad_demand      | "demand takes a whole number of litres a minute, from 0 to {max_flow}"
@@ -61,13 +62,24 @@ fn parse(words: [Str]) -> Command fails Refusal {
 }
 
 // The caller chooses the id, and the reply carries it back.
-pub type Request { pub readonly id: Text?, words: List<Str> }
+pub type Request { pub readonly id: Text?, is_id_missing: Bool = false, words: List<Str> }
 
 // Returns none for a datagram that isn't a request. A reply never looks like one, so two servers
 // can't be made to answer each other forever.
 pub fn Request.read(datagram: [u8]) -> Request? {
+  // An id is missing just when the first word is a # by itself, and then the reply gets none.
+  claim if datagram.utf8() is some(text) and text.word_list() is ["#", ..] {
+    result is some(request) and request.is_id_missing and request.id is none
+  } else {
+    not (result is some(request) and request.is_id_missing)
+  }
+
   words = (try datagram.utf8()).words().list()
   first = try words.first()
+  if first == "#" {
+    return Request { id: none, is_id_missing: true, words: words[1..] }
+  }
+
   if first.strip_prefix("#") is some(id) { return Request { id, words: words[1..] } }
   if (try first.get(0)).is_letter() { Request { id: none, words } } else { none }
 }
@@ -76,8 +88,12 @@ pub fn Request.command(self) -> Command fails Refusal {
   // No request is taken for another, and no valid one is refused.
   claim if succeeds { asks_for(@words, result) }
   claim every order: Command {
-    if asks_for(@words, order) { succeeds }
+    if asks_for(@words, order) and not @is_id_missing { succeeds }
   }
 
+  // What looks like a line that's been commented out is never obeyed.
+  claim if @is_id_missing { fails why and why == :missing_id }
+
+  if @is_id_missing { fail :missing_id }
   parse(@words)
 }

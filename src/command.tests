@@ -34,6 +34,12 @@ test "a request may begin with an id" {
   expect (Request.read("#7") else panic("that's a request")).command() fails :unknown_command
 }
 
+test "only a # that's the whole first word is a missing id" {
+  expect (Request.read("## status") else panic("that's a request")).id == "#"
+  expect (Request.read("#7 # status")
+    else panic("that's a request")).command() fails :unknown_command
+}
+
 test "a datagram is a request if it begins with a letter" {
   expect Request.read(each("x", "x1", " Status")) is not none
   expect Request.read(each("", "1x", "-status")) is none

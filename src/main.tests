@@ -361,6 +361,18 @@ test "a reply carries its request's id" {
   })
 }
 
+test "a request with an empty id is refused, and changes nothing" {
+  request = each("# power off", "#", " #\tpower off\r\n", "#\n", "# status", "# 7 power off")
+  with_server(() => {
+    before = ask("status")
+    expect send(request) == `{"error":"an id is missing after the #"}` + "\n"
+    expect before.has_power and ask("status") == before
+
+    expect send("#7 power off").starts_with(`{"id":"7","status":{`)
+    expect not ask("status").has_power
+  })
+}
+
 test "a change with an id happens once, even if a copy comes after later changes" {
   with_server(() => {
     first = send("#1 advance 60")

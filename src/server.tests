@@ -21,6 +21,13 @@ test "repeats of older changes don't push out one that's still within its minute
   expect server.ask("#x advance 60", start + 62s) == 60
 }
 
+test "a request with an empty id isn't remembered" {
+  now = Clock.monotonic()
+  var server = Server.new(0, now)
+  _ = server.reply_to(fake_sender([127, 0, 0, 1], 5000), "# power off", now)
+  expect server.replies.size() == 0
+}
+
 test "a change that's made again after its minute is remembered as the newest" {
   start = Clock.monotonic()
   var server = Server.new(0, start)
