@@ -152,6 +152,49 @@ test "the rules hold through any bad day" (minutes_drained: Minutes, events: Lis
   }
 }
 
+// Cuts the power, and watches the vent for five minutes from when it closes again.
+fn Plant.check_vent_after_cut(edit self, seconds: Int) {
+  @set_power(false)
+  @advance(seconds)
+  @set_power(true)
+  expect @run_until(now => now.route == :tank) < 600
+  for _ in 0..300 {
+    @step()
+    expect @route == :tank and @last.vented == 0
+  }
+}
+
+test "after a power cut the vent closes for good, wherever in a turn the cut comes" {
+  var plant = Plant.new()
+  plant.set_demand(each(450, 550, 599, 630))
+  plant.advance(600)
+  for _ in 0..30 {
+    plant.step()
+    for seconds in [1, 6, 60, 3600] {
+      var cut = copy plant
+      cut.check_vent_after_cut(seconds)
+    }
+  }
+}
+
+type SteadyFlow = Int where 0 <= it <= 630
+type Delay = Int where 0 <= it <= 600
+
+test "the vent closes for good after a cut that comes a minute or more after a surge" (
+  surge: Flow,
+  surge_seconds: Delay,
+  demand: SteadyFlow,
+  steady_seconds: Delay,
+  cut_seconds: Delay,
+) {
+  var plant = Plant.new()
+  plant.set_demand(surge)
+  plant.advance(surge_seconds)
+  plant.set_demand(demand)
+  plant.advance(60 + steady_seconds)
+  plant.check_vent_after_cut(1 + cut_seconds)
+}
+
 // The rules for each second are claimed of `step`, so a shortcut in `advance` could get past them.
 test "an advance is the same as that many single seconds" (
   demand: Flow,
