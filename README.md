@@ -93,6 +93,8 @@ second, so they show a change once a second has passed.
 - While it supplies, the generator makes what the table says, or what the tank has room for. With
   the demand under 600 L/min and the tank under 699 kPa, each whole second of that leaves more gas
   in the tank.
+- If the demand hasn't been over 630 L/min since the start or a `reset`, nothing but a power cut
+  opens the vent. So once it has closed after a cut, it stays closed.
 - Cylinders are filled only while the tank meets the wards' whole demand, and has enough left to
   go on meeting it for twenty minutes with no power. They are filled whenever they have room and
   the compressor has what it needs.
@@ -108,9 +110,12 @@ second, so they show a change once a second has passed.
 - A command is never taken for another, or refused if it's well formed and in range. `demand`,
   `power` and `replace` change just what they name, `advance` runs for just that long, and `reset`
   gives the plant that the server began with. `status` and a refused request leave the plant alone.
+- A request whose first word is just `#` gets the error for a missing id, with no `id`, and isn't
+  remembered.
 - Every field of the status is right for the plant as the request left it, and is rounded down. The
   hours go by the present demand, and ward pressure by the share of last second's that was met.
-- Each alarm is listed just when the figures beside it call for it.
+- Each alarm is listed just when the figures beside it call for it, so `low_tank_pressure` is there
+  just when the tank reads under 500 kPa.
 - No status shows under 90% at the wards, in the tank, in a bank or from a generator that's
   `supplying`. None shows an unflagged bank at 0 litres, or filling while ward pressure is low.
 - The wards don't go short within the `hours` that are reported, whatever callers do next, unless
@@ -128,6 +133,8 @@ total overflows after millions of simulated years. The totals are checked for th
 - In the model: that purity falls with demand, a mixture's exact purity, each turn's length, that
   the generator recovers and a refill finishes, the reason that an idle compressor gives, what the
   tank and the banks hold at the start, and that a long advance equals its single seconds.
+- After a surge: that the vent stays closed after a later cut, if the demand has by then been steady
+  at 630 L/min or less for a minute.
 - In a request: which datagrams are ignored, splitting one into an id and words, and where the
   ranges end.
 - In a reply: how the JSON's names and nulls are written, and the order of the alarms.
@@ -140,4 +147,5 @@ The model is meant to be plausible, and isn't calibrated to a real plant.
 In src/, plant.stet runs each second, using generator.stet, reserve.stet, gas.stet and the decisions
 in controller.stet. command.stet reads a request, orders.stet applies it to the plant, and status.stet
 builds the status, which status_rules.stet describes for the proofs. server.stet joins those up and
-spots repeats. main.stet has the socket and the clock.
+spots repeats. main.stet has the socket and the clock. generator_bounds.stet is only for the proof
+that the vent stays closed.

@@ -3,6 +3,8 @@
 // The working bed traps nitrogen from the air that passes through it, and lets more of it by as it
 // fills. Meanwhile the resting bed blows its nitrogen off. The controller shortens the turns as the
 // flow rises, but a bed needs time to rest, so past the rated flow the beds just run dirtier.
+part generator_bounds
+
 import ./gas { Flow, Purity, air_purity, percent }
 
 pub const rated_flow: Flow = 500
@@ -62,6 +64,12 @@ pub fn Generator.run(edit self, flow: Flow) {
 
   // A turn that has begun is never lengthened.
   claim if old @turn_elapsed > 0 { @turn_length <= old @turn_length }
+
+  // Up to 630 L/min, the beds keep up.
+  claim if flow <= 630 and (old self).has_bounded_loads() { @has_bounded_loads() }
+  claim if flow <= 630 and (old self).has_bounded_loads() and (old self).has_bounded_purity() {
+    @has_bounded_purity()
+  }
 
   @working_load = min(@working_load + flow, bed_capacity)
   @resting_load = @resting_load * (purge_lag - 1) / purge_lag

@@ -48,3 +48,24 @@ pub fn keeps_promised_hours(start: Plant, orders: [Command]) -> Bool {
   has_expired = i128(plant.seconds) - start.seconds > i128(hours.units) * 36
   has_expired or plant.meters.unmet == start.meters.unmet
 }
+
+// Until the demand goes over 630 L/min, nothing but a power cut opens the vent, whatever else
+// callers do. So once it has closed after a cut, it stays closed. This is here only to be proved.
+pub fn keeps_vent_closed(orders: [Command]) -> Bool {
+  claim result
+
+  var plant = Plant.new()
+  for order in orders {
+    invariant plant.demand <= 630 and plant.is_keeping_up()
+
+    if order is :demand(flow) and flow > 630 { break }
+    was_supplying = plant.has_power and plant.route == :tank
+    vented = plant.meters.vented.total
+    obey(edit plant, order)
+    if was_supplying and (plant.route == :vent or plant.meters.vented.total > vented) {
+      return false
+    }
+  }
+
+  true
+}

@@ -60,6 +60,7 @@ pub type Plant {
 pub fn Plant.new() -> Plant {
   claim result.seconds == 0 and result.demand == 200 and result.has_power
   claim result.meters == Meters {}
+  claim result.route == :tank and result.is_keeping_up()
 
   var plant = Plant {}
   plant.advance(warm_up_seconds)
@@ -127,6 +128,21 @@ pub spec fn has_run_for(seconds: Int, was: Plant, now: Plant) -> Bool {
     and delivered + unmet == was.demand * seconds
 }
 
+// Whether the beds are no dirtier than 630 L/min can leave them, and nor is any gas that they
+// supply.
+pub spec fn Plant.is_keeping_up(self) -> Bool {
+  @generator.has_bounded_loads() and (@route == :vent or @generator.has_bounded_purity())
+}
+
+// At up to 630 L/min, a plant that's keeping up goes on doing so, and only a power cut opens its
+// vent.
+spec fn keeps_up(was: Plant, now: Plant) -> Bool {
+  if was.demand > 630 or not was.is_keeping_up() { return true }
+  was_supplying = was.has_power and was.route == :tank
+  has_vented = now.route == :vent or now.meters.vented != was.meters.vented
+  now.is_keeping_up() and not (was_supplying and has_vented)
+}
+
 // The generator's aim at each demand, as README.md's table gives it.
 spec fn aim_at(demand: Flow) -> Int {
   match demand {
@@ -146,6 +162,9 @@ fn Plant.step(edit self) {
   claim (@route == :tank)
     == (@has_power and @generator.purity >= percent * if old @route == :vent { 92 } else { 90 })
   claim if @route == :vent { @last.vented == @last.made }
+
+  // Up to 630 L/min the gas doesn't go weak, so a vent that has closed stays closed.
+  claim keeps_up(old self, self)
 
   // The generator makes nothing without power, 150 L/min while it vents, and never over 800.
   claim if not @has_power { @last.made == 0 } else if old @route == :vent { @last.made == 150 }
@@ -254,9 +273,11 @@ pub fn Plant.advance(edit self, seconds: Int) {
   claim has_run_for(max(seconds, 0), old self, self)
   claim if seconds <= 0 { self == old self }
   claim spends_reserve_on_demand(max(seconds, 0), old self, self)
+  claim keeps_up(old self, self)
 
   for done in 0..seconds {
     invariant spends_reserve_on_demand(done, old self, self)
+    invariant keeps_up(old self, self)
 
     @step()
   }
