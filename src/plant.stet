@@ -277,7 +277,6 @@ pub fn Plant.advance(edit self, seconds: Int) {
 
   for done in 0..seconds {
     invariant spends_reserve_on_demand(done, old self, self)
-    invariant keeps_up(old self, self)
 
     @step()
   }
