@@ -1,10 +1,7 @@
 # Notes
 
 ## Open questions
-- **How long must the demand have been steady, in rule 11?** It's taken to mean that no surge came
-  just before the cut. If the demand drops from 800 to 630 L/min as a one-second cut begins, the
-  beds can still be dirty enough to open the vent once more. Stopping that would change when the
-  vent closes or what the generator aims for, so it's left as it is.
+None.
 
 ## Rules that must always hold
 1. Gas below the purity limit never goes to the wards or into cylinders.
@@ -12,17 +9,24 @@
 3. The reserve changes banks only when the other holds gas.
 4. An empty bank stays flagged until it's replaced or refilled.
 5. The wards never go short while a cylinder holds gas.
-6. The reserve lasts at least as many hours as the plant reports, if demand doesn't rise.
+6. The reserve lasts at least as many hours as the plant reports, if demand doesn't rise. A booked
+   rise counts as a rise.
 7. No gas appears or vanishes: all that's made is vented, stored or delivered.
 8. A request changes only what it names, and its reply shows the plant as the request left it, with
-   every figure rounded down. A repeat changes nothing, and gets the first reply.
+   every figure rounded down. A repeat changes nothing, and gets the first reply, even if that was a
+   refusal.
 9. A request takes effect at the present, and never in time that has already passed.
 10. While the demand is under 600 L/min and the tank is under 699 kPa, each whole second that the
     generator supplies leaves more gas in the tank.
 11. After a power cut at a steady demand of 630 L/min or less, the vent doesn't open again once it
-    has closed.
+    has closed. A demand is steady once it has been unchanged for a minute before the cut.
 12. No status shows the tank under 500 kPa without `low_tank_pressure`, or that alarm with the tank
     at 500 or more.
+13. At every second, the plant is just as if each booked change had been sent by hand at its time,
+    whatever the speed, the size of an advance or a stall. None is missed, early, late, made twice
+    or made once cancelled.
+14. After each `rewind`, the same timetable left alone gives the same day.
+15. No status shows what's booked.
 
 ## Other rules
 - The purity limit is 90%.
@@ -46,8 +50,13 @@
   flow is still 150 L/min, so the tank can fall.
 - A bed's turn is shortened if the flow rises partway through, but isn't lengthened if it falls.
 - When the wards go short, their pressure falls in step with the share of their demand that's unmet.
-- `reset` doesn't forget the ids of earlier changes. Nor does it restart the second that's under
-  way, so the first one after it may come early.
+- `reset` and `rewind` don't forget the ids of earlier changes. Nor do they restart the second
+  that's under way, so the first one after them may come early.
+- All callers share one timetable, and any of them can cancel any booking.
+- An `after` booking keeps the time that it worked out to, so a `rewind` replays it at that time.
+- A booking with several faults is told of the first: how its time is written, its change, a past or
+  too distant time, and then a full timetable.
+- A repeat may spell its time another way, as in `at 60` and `at 0:01`.
 - A request whose first word is just `#` is told that its id is missing, whatever follows. The reply
   has no `id`, and the request changes nothing and isn't remembered.
 - A server that was suspended makes up all the time that it missed before it answers again.
