@@ -1,4 +1,5 @@
 // Reads the requests that callers send, such as `demand 450` or `#17 advance 60`.
+import ./change { Change }
 import ./gas { Flow, max_flow }
 import ./reserve { Side }
 
@@ -7,13 +8,7 @@ pub const max_advance = 7 * 24 * 3600
 
 pub type Advance = Int where 0 <= it <= max_advance
 
-pub type Command =
-  | status
-  | demand(Flow)
-  | power(is_on: Bool)
-  | replace(Side)
-  | advance(Advance)
-  | reset
+pub type Command = status | change(Change) | advance(Advance) | reset
 
 pub table Refusal | message: Str {
   missing_id      | "an id is missing after the #"
@@ -26,31 +21,43 @@ pub table Refusal | message: Str {
   bad_reset       | "reset takes nothing after it"
 }
 
-// Whether these words are how README.md says to ask for this command.
-spec fn asks_for(words: [Str], order: Command) -> Bool {
-  match order {
-    :status => words is ["status"]
+spec fn asks_for_change(words: [Str], wanted: Change) -> Bool {
+  match wanted {
     :demand(flow) => words is ["demand", number] and number.parse_digits(10) == flow
     :power(true) => words is ["power", "on"]
     :power(false) => words is ["power", "off"]
     :replace(:a) => words is ["replace", "a"]
     :replace(:b) => words is ["replace", "b"]
+  }
+}
+
+// Whether these words are how README.md says to ask for this command.
+spec fn asks_for(words: [Str], order: Command) -> Bool {
+  match order {
+    :status => words is ["status"]
+    :change(wanted) => asks_for_change(words, wanted)
     :advance(seconds) => words is ["advance", number] and number.parse_digits(10) == seconds
     :reset => words is ["reset"]
   }
 }
 
+fn parse_change(words: [Str]) -> Change? {
+  match words {
+    ["demand", number] => :demand(try Flow.of(try number.parse_digits(10)))
+    ["power", "on"] => :power(true)
+    ["power", "off"] => :power(false)
+    ["replace", name] => :replace(try Side.from_name(name))
+    else => none
+  }
+}
+
 fn parse(words: [Str]) -> Command fails Refusal {
+  if parse_change(words) is some(wanted) { return :change(wanted) }
   match words {
     ["status"] => :status
     ["status", ..] => fail :bad_status
-    ["demand", number] if number.parse_digits(10) is some(n) and Flow.of(n) is some(flow) =>
-      :demand(flow)
     ["demand", ..] => fail :bad_demand
-    ["power", "on"] => :power(true)
-    ["power", "off"] => :power(false)
     ["power", ..] => fail :bad_power
-    ["replace", name] if Side.from_name(name) is some(side) => :replace(side)
     ["replace", ..] => fail :bad_replace
     ["advance", number] if number.parse_digits(10) is some(n) and Advance.of(n) is some(seconds) =>
       :advance(seconds)

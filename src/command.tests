@@ -1,20 +1,20 @@
 fn parse_line(line: Str) -> Command { parse(line.words().list()) }
 
 test "a demand is a whole number within its range" {
-  expect parse_line("demand 0") == :demand(0)
-  expect parse_line("demand 10000") == :demand(10_000)
+  expect parse_line("demand 0") == :change(:demand(0))
+  expect parse_line("demand 10000") == :change(:demand(10_000))
   number = each("", "-1", "10001", "1.5", "lots", "1 2", "99999999999999999999999")
   expect parse_line("demand {number}") fails :bad_demand
 }
 
 test "the power is on or off" {
-  expect parse_line("power on") == :power(true)
-  expect parse_line("power off") == :power(false)
+  expect parse_line("power on") == :change(:power(true))
+  expect parse_line("power off") == :change(:power(false))
   expect parse_line(each("power", "power 1", "power on off")) fails :bad_power
 }
 
 test "a bank is named a or b" {
-  expect parse_line("replace b") == :replace(:b)
+  expect parse_line("replace b") == :change(:replace(:b))
   expect parse_line(each("replace", "replace c", "replace a b")) fails :bad_replace
 }
 
@@ -30,7 +30,7 @@ expect parse_line(each("", "open")) fails :unknown_command
 
 test "a request may begin with an id" {
   request = Request.read(" #x-1  power off\r\n") else panic("that's a request")
-  expect request.id == "x-1" and request.command() == :power(false)
+  expect request.id == "x-1" and request.command() == :change(:power(false))
   expect (Request.read("#7") else panic("that's a request")).command() fails :unknown_command
 }
 

@@ -1,17 +1,14 @@
 // What each command does to the plant.
+import ./change { was_made }
 import ./command { Command }
 import ./plant { Plant, has_run_for, spends_reserve_on_demand }
-import ./reserve { was_replaced }
 import ./status { Status }
 
 // Whether the plant has changed as the command says, and in no other way.
 pub spec fn has_obeyed(order: Command, was: Plant, now: Plant) -> Bool {
   match order {
     :status => now == was
-    :demand(flow) => now == was.with_demand(flow)
-    :power(is_on) => now == was.with_power(is_on)
-    :replace(side) =>
-      was_replaced(side, was.reserve, now.reserve) and now == was.with_reserve(now.reserve)
+    :change(wanted) => was_made(wanted, was, now)
     :advance(seconds) => has_run_for(seconds, was, now)
     :reset => now == Plant.new()
   }
@@ -22,9 +19,7 @@ pub fn obey(edit plant: Plant, order: Command) {
 
   match order {
     :status => {}
-    :demand(flow) => plant.set_demand(flow)
-    :power(is_on) => plant.set_power(is_on)
-    :replace(side) => plant.replace_bank(side)
+    :change(wanted) => wanted.make(edit plant)
     :advance(seconds) => plant.advance(seconds)
     :reset => plant = Plant.new()
   }
@@ -41,7 +36,7 @@ pub fn keeps_promised_hours(start: Plant, orders: [Command]) -> Bool {
     invariant plant.demand <= start.demand and plant.seconds >= start.seconds
     invariant spends_reserve_on_demand(plant.seconds - start.seconds, start, plant)
 
-    if order == :reset or (order is :demand(flow) and flow > start.demand) { break }
+    if order == :reset or (order is :change(:demand(flow)) and flow > start.demand) { break }
     obey(edit plant, order)
   }
 
@@ -58,7 +53,7 @@ pub fn keeps_vent_closed(orders: [Command]) -> Bool {
   for order in orders {
     invariant plant.demand <= 630 and plant.is_keeping_up()
 
-    if order is :demand(flow) and flow > 630 { break }
+    if order is :change(:demand(flow)) and flow > 630 { break }
     was_supplying = plant.has_power and plant.route == :tank
     vented = plant.meters.vented.total
     obey(edit plant, order)

@@ -16,9 +16,9 @@ const max_remembered = 10_000
 pub data Reply is Json { id: Text? = none, status: Status? = none, error: Text? = none }
 
 // A change that a caller gave an id. Datagrams can be lost or duplicated, so it may come again.
-data Change { sender: net.Peer, id: Text, order: Command }
+data SentChange { sender: net.Peer, id: Text, order: Command }
 
-pub type Server { plant: Plant, pace: Pace, replies: Lru<Change, Text> }
+pub type Server { plant: Plant, pace: Pace, replies: Lru<SentChange, Text> }
   claim lru.is_well_formed(@replies)
   claim @replies.max_entries == 10_000 and @replies.max_weight == 10_000
 
@@ -79,7 +79,7 @@ fn Server.carry_out(edit self, order: Command, id: Text?) -> Text {
 }
 
 // A repeat gets the reply that the first one got.
-fn Server.carry_out_once(edit self, change: Change, now: MonotonicTime) -> Text {
+fn Server.carry_out_once(edit self, change: SentChange, now: MonotonicTime) -> Text {
   claim lru.value_of(@replies, change) == result
 
   // Peeking keeps the changes in the order that they expire, so the oldest is the one pushed out.
@@ -98,11 +98,11 @@ spec fn Server.first_reply(
   now: MonotonicTime,
 ) -> Text? {
   if order == :status { return none }
-  lru.live_value_of(@replies, Change { sender, id: try id, order }, now)
+  lru.live_value_of(@replies, SentChange { sender, id: try id, order }, now)
 }
 
 // Whether this datagram, from this sender, asks for this change.
-spec fn is_sent_as(change: Change, sender: net.Peer, datagram: [u8]) -> Bool {
+spec fn is_sent_as(change: SentChange, sender: net.Peer, datagram: [u8]) -> Bool {
   change.sender == sender
     and change.order != :status
     and Request.read(datagram) is some(asked)
@@ -137,7 +137,7 @@ pub fn Server.reply_to(edit self, sender: net.Peer, datagram: [u8], now: Monoton
   }
 
   // A change is remembered with the reply that it got, and no other remembered reply is altered.
-  claim every change: Change {
+  claim every change: SentChange {
     if is_sent_as(change, sender, datagram) {
       lru.value_of(@replies, change) == result
     } else {
@@ -152,7 +152,7 @@ pub fn Server.reply_to(edit self, sender: net.Peer, datagram: [u8], now: Monoton
 
   // Polls aren't remembered, so a busy dashboard can't push changes out.
   if order != :status and request.id is some(id) {
-    @carry_out_once(Change { sender, id, order }, now)
+    @carry_out_once(SentChange { sender, id, order }, now)
   } else {
     @carry_out(order, request.id)
   }
