@@ -2,6 +2,7 @@
 import ./change { Change }
 import ./gas { Flow, max_flow }
 import ./reserve { Side }
+import ./timetable { max_bookings, max_days_ahead }
 
 // Other callers wait while the plant is advanced, so one request can't ask for more than a week.
 pub const max_advance = 7 * 24 * 3600
@@ -19,6 +20,9 @@ pub table Refusal | message: Str {
   bad_replace     | "replace takes a or b"
   bad_advance     | "advance takes a whole number of seconds, from 0 to {max_advance}"
   bad_reset       | "reset takes nothing after it"
+  past_time       | "that time is in the past"
+  distant_time    | "that time is too distant, at more than {max_days_ahead} days ahead"
+  full_timetable  | "the timetable is full, with {max_bookings} bookings"
 }
 
 spec fn asks_for_change(words: [Str], wanted: Change) -> Bool {

@@ -11,6 +11,9 @@ import ./reserve { Reserve, Side, keeps_flag }
 
 const warm_up_seconds = 3600
 
+// Simulated seconds since the start, which was at midnight.
+pub type Time = Int where it >= 0
+
 // What happened in one second.
 pub data Flows {
   demand: Flow,
@@ -31,7 +34,7 @@ const no_flows = Flows {
 }
 
 pub type Plant {
-  pub readonly seconds: Int = 0,
+  pub readonly seconds: Time = 0,
   pub readonly demand: Flow = 200,
   pub readonly has_power: Bool = true,
   pub readonly generator: Generator = Generator.new(),

@@ -1,0 +1,97 @@
+// The changes that callers have booked, which are made as the plant's clock reaches them.
+//
+// Nothing records which have been made. Those due up to the plant's present second have been, and
+// the rest haven't.
+import ./change { Change }
+import ./command { Refusal }
+import ./plant { Plant, Time }
+
+const day = 24 * 3600
+pub const max_days_ahead = 365
+pub const max_bookings = 100
+
+pub type TimeOfDay = Int where 0 <= it < day
+
+// A booking's time, as the caller gave it.
+pub type When = at(Size) | after(Size) | daily(TimeOfDay)
+
+pub data Booking { number: Int, change: Change, at: Time, is_daily: Bool }
+  where not is_daily or at < day
+
+pub type Timetable { pub readonly bookings: List<Booking> = [], pub readonly last_number: Int = 0 }
+  claim @bookings.size <= 100
+
+  // The bookings are in order of number, and the next number is a new one.
+  claim @last_number >= 0 and every booking in @bookings { 1 <= booking.number <= @last_number }
+  claim every j in 0..@bookings.size {
+    every i in 0..j { @bookings[i].number < @bookings[j].number }
+  }
+
+pub fn Timetable.new() -> Timetable { Timetable {} }
+
+fn later_by(now: Time, seconds: Size) -> Time {
+  now.checked_add(seconds) else panic("the clock lasts for millions of simulated years")
+}
+
+// Whether README.md says that this booking is made at this second.
+pub spec fn falls_on(booking: Booking, second: Int) -> Bool {
+  if booking.is_daily { second % 86_400 == booking.at } else { second == booking.at }
+}
+
+fn Booking.is_due(self, now: Time) -> Bool {
+  claim result == falls_on(self, now)
+
+  @at == if @is_daily { now % day } else { now }
+}
+
+fn Booking.next_after(self, now: Time) -> Time? {
+  if @is_daily { return later_by(now, day - (now - @at).floor_mod(day)) }
+  if @at > now { @at } else { none }
+}
+
+fn Timetable.next_after(self, now: Time) -> Time? {
+  @bookings.filter_map(booking => booking.next_after(now)).min()
+}
+
+// Returns the booking's `at`, if that's from the present to a year ahead.
+fn When.booked_time(self, now: Time) -> Time fails Refusal {
+  time = match self {
+    :at(time) => time
+    :after(delay) => later_by(now, delay)
+    :daily(time) => return time
+  }
+
+  if time < now { fail :past_time }
+  if time - now > max_days_ahead * day { fail :distant_time }
+  time
+}
+
+// Returns the booking's number. If it's due at the present, it's made at once.
+pub fn Timetable.book(edit self, edit plant: Plant, when: When, change: Change) -> Int {
+  at = when.booked_time(plant.seconds)
+  if @bookings.size == max_bookings { fail Refusal.full_timetable }
+  @last_number += 1
+  booking = Booking { number: @last_number, change, at, is_daily: when is :daily(_) }
+  @bookings.push(booking)
+  if booking.is_due(plant.seconds) { change.make(edit plant) }
+  booking.number
+}
+
+fn Timetable.make_due(self, edit plant: Plant) {
+  for booking in @bookings {
+    if booking.is_due(plant.seconds) { booking.change.make(edit plant) }
+  }
+}
+
+// Runs the plant, and makes each booked change as the clock reaches its time.
+pub fn Timetable.play(self, edit plant: Plant, seconds: Int) {
+  // Looking through the bookings every second would take longer than running the plant.
+  var next = @next_after(plant.seconds)
+  for _ in 0..seconds {
+    plant.advance(1)
+    if next == plant.seconds {
+      @make_due(edit plant)
+      next = @next_after(plant.seconds)
+    }
+  }
+}
