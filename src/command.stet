@@ -2,24 +2,27 @@
 import ./change { Change }
 import ./gas { Flow, max_flow }
 import ./reserve { Side }
-import ./timetable { max_bookings, max_days_ahead }
+import ./timetable { TimeOfDay, When, max_bookings, max_days_ahead }
 
 // Other callers wait while the plant is advanced, so one request can't ask for more than a week.
 pub const max_advance = 7 * 24 * 3600
 
 pub type Advance = Int where 0 <= it <= max_advance
 
-pub type Command = status | change(Change) | advance(Advance) | reset
+pub type Command = status | change(Change) | advance(Advance) | reset | book(When, Change)
 
 pub table Refusal | message: Str {
   missing_id      | "an id is missing after the #"
-  unknown_command | "the commands are status, demand, power, replace, advance and reset"
+  unknown_command | "the commands are status, demand, power, replace, advance, reset, at, after and daily"
   bad_status      | "status takes nothing after it"
   bad_demand      | "demand takes a whole number of litres a minute, from 0 to {max_flow}"
   bad_power       | "power takes on or off"
   bad_replace     | "replace takes a or b"
   bad_advance     | "advance takes a whole number of seconds, from 0 to {max_advance}"
   bad_reset       | "reset takes nothing after it"
+  bad_time        | "a time is whole seconds, or hours and minutes as in 7:05"
+  bad_time_of_day | "a daily time is under 24:00"
+  bad_change      | "the change to book is demand 0 to {max_flow}, power on or off, or replace a or b"
   past_time       | "that time is in the past"
   distant_time    | "that time is too distant, at more than {max_days_ahead} days ahead"
   full_timetable  | "the timetable is full, with {max_bookings} bookings"
@@ -35,6 +38,25 @@ spec fn asks_for_change(words: [Str], wanted: Change) -> Bool {
   }
 }
 
+// A number that's too large for a Size is read as the largest, which is still too distant.
+spec fn gives_time(word: Str, seconds: Int) -> Bool {
+  (first, rest) = word.cut(':')
+  count = first.parse_size_clamped() else return false
+  digits = rest else return seconds == count
+  digits.size == 2
+    and digits.parse_digits(10) is some(minutes)
+    and minutes <= 59
+    and seconds == count * 3600 + minutes * 60
+}
+
+spec fn gives_when(verb: Str, word: Str, when: When) -> Bool {
+  match when {
+    :at(time) => verb == "at" and gives_time(word, time)
+    :after(delay) => verb == "after" and gives_time(word, delay)
+    :daily(time) => verb == "daily" and gives_time(word, time)
+  }
+}
+
 // Whether these words are how README.md says to ask for this command.
 spec fn asks_for(words: [Str], order: Command) -> Bool {
   match order {
@@ -42,6 +64,9 @@ spec fn asks_for(words: [Str], order: Command) -> Bool {
     :change(wanted) => asks_for_change(words, wanted)
     :advance(seconds) => words is ["advance", number] and number.parse_digits(10) == seconds
     :reset => words is ["reset"]
+    :book(when, wanted) => words.size >= 2
+      and gives_when(words[0], words[1], when)
+      and asks_for_change(words[2..], wanted)
   }
 }
 
@@ -53,6 +78,24 @@ fn parse_change(words: [Str]) -> Change? {
     ["replace", name] => :replace(try Side.from_name(name))
     else => none
   }
+}
+
+// Reads whole seconds, or hours and minutes.
+fn parse_time(word: Str) -> Size fails Refusal {
+  (first, rest) = word.cut(':')
+  count = first.parse_size_clamped() else fail :bad_time
+  digits = rest else return count
+  minutes = digits.parse_digits(10) else fail :bad_time
+  if digits.size != 2 or minutes > 59 { fail :bad_time }
+  Size.of(i128(count) * 3600 + minutes * 60) else fail :distant_time
+}
+
+fn parse_time_of_day(word: Str) -> TimeOfDay fails Refusal {
+  TimeOfDay.of(parse_time(word)) else fail :bad_time_of_day
+}
+
+fn parse_booking(when: When, words: [Str]) -> Command fails Refusal {
+  :book(when, parse_change(words) else fail :bad_change)
 }
 
 fn parse(words: [Str]) -> Command fails Refusal {
@@ -68,6 +111,10 @@ fn parse(words: [Str]) -> Command fails Refusal {
     ["advance", ..] => fail :bad_advance
     ["reset"] => :reset
     ["reset", ..] => fail :bad_reset
+    ["at", time, ..] => parse_booking(:at(parse_time(time)), words[2..])
+    ["after", time, ..] => parse_booking(:after(parse_time(time)), words[2..])
+    ["daily", time, ..] => parse_booking(:daily(parse_time_of_day(time)), words[2..])
+    ["at"] | ["after"] | ["daily"] => fail :bad_time
     else => fail :unknown_command
   }
 }

@@ -44,3 +44,34 @@ test "a datagram is a request if it begins with a letter" {
   expect Request.read(each("x", "x1", " Status")) is not none
   expect Request.read(each("", "1x", "-status")) is none
 }
+
+test "a time is whole seconds, or hours and two digits of minutes" {
+  (word, seconds) = each(
+    ("0", 0),
+    ("0:00", 0),
+    ("75", 75),
+    ("7:05", 25_500),
+    ("07:05", 25_500),
+    ("36:00", 129_600),
+    ("1:59", 7140),
+  )
+  expect parse_line("at {word} power off") == :book(:at(seconds), :power(false))
+  expect parse_line("after {word} demand 5") == :book(:after(seconds), :demand(5))
+}
+
+test "a booking with any other time is refused for that" {
+  verb = each("at", "after", "daily")
+  time = each("", "-1", "+1", "1.5", "1:60", "1:5", "1:005", "1:", ":05", "1:+5", "1:05:00", "noon")
+  expect parse_line("{verb} {time} power off") fails :bad_time
+  expect parse_line(verb) fails :bad_time
+}
+
+test "a daily time is under 24:00" {
+  expect parse_line("daily 86399 replace a") == :book(:daily(86_399), :replace(:a))
+  expect parse_line("daily {each("24:00", "86400")} replace a") fails :bad_time_of_day
+}
+
+test "only a demand, the power or a replacement can be booked" {
+  words = each("", "demand 10001", "power", "power on 1", "reset", "advance 1", "at 6 power off")
+  expect parse_line("at 5 {words}") fails :bad_change
+}

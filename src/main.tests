@@ -27,6 +27,15 @@ fn ask(request: Str, caller: Str = "ann") -> Status {
   json.decode<Reply>(send(request, caller)).status else panic("the request was refused")
 }
 
+// Returns the booking's number.
+fn book(request: Str, caller: Str = "ann") -> Int {
+  json.decode<Reply>(send(request, caller)).booked else panic("nothing was booked")
+}
+
+fn refusal(request: Str) -> Text {
+  json.decode<Reply>(send(request)).error else panic("the request wasn't refused")
+}
+
 test "one caller sees what another has changed" {
   with_server(() => {
     expect ask("demand 350\n").wards.demand_lpm == 350
@@ -477,5 +486,63 @@ test "the server exits with 1 if its socket fails" {
     Udp.receive.answer_next(:closed)
     wait(2s)
     expect since.exit_codes() == [1]
+  })
+}
+
+test "a booked power cut shows at its second, and in the flows a second later" {
+  with_server(() => {
+    expect (book("at 1:00 power off"), book("at 13:00 power on")) == (1, 2)
+    expect ask("advance 3599").has_power
+    cut = ask("advance 1")
+    expect not cut.has_power and cut.alarms == [:power_off] and cut.generator.flow_lpm == 200
+    expect ask("advance 1").generator.flow_lpm == 0
+    night = ask("advance 82799")
+    expect (night.reserve.a.litres, night.reserve.b.litres) == (63_395, 103_785)
+    expect night.has_power and night.alarms == [:bank_a_empty]
+  })
+}
+
+test "a booking's reply has its number beside a status that doesn't show what's coming" {
+  with_server(() => {
+    before = send("#7 status")
+    expect send("#7 after 1 demand 10000") == before.trim_suffix("}\n") + `,"booked":1}` + "\n"
+    expect send("#7 status") == before
+  })
+}
+
+test "a time that's too distant is told so, however large it is" {
+  verb = each("at", "after")
+  time = each("31536001", "8760:01", "9".repeat(30), "9".repeat(17) + ":00", "9".repeat(30) + ":00")
+  with_server(() => {
+    expect refusal("{verb} {time} power off").contains("too distant")
+  })
+}
+
+test "a repeat of a refused booking is refused, though it would now succeed" {
+  with_server(() => {
+    first = refusal("#1 at 31536001 power off")
+    _ = ask("advance 1")
+    expect refusal("#1 at 31536001 power off") == first
+    expect book("#2 at 31536001 power off") == 1
+  })
+}
+
+test "callers that book at once each get one number of their own" {
+  with_server(() => {
+    numbers = simulate(only: [], () => tasks.map(callers, caller => {
+      first = book("#1 after 10 power off", caller)
+      expect book("#1 after 10 power off", caller) == first
+      first
+    }))
+
+    expect numbers.sorted() == [1, 2, 3] and book("at 0 power on") == 4
+  })
+}
+
+test "a booking is made while nobody calls" {
+  with_speed("60", () => {
+    _ = ask("at 1:00 demand 0")
+    wait(100s)
+    expect ask("status").total_litres.delivered == 12_000
   })
 }

@@ -1,65 +1,130 @@
-// What each command does to the plant.
-import ./change { was_made }
-import ./command { Command }
-import ./plant { Plant, has_run_for, spends_reserve_on_demand }
+// What each command does to the plant and its timetable.
+import ./change { Change, was_made }
+import ./command { Command, Refusal }
+import ./gas { Flow }
+import ./plant { Plant, spends_reserve_on_demand }
 import ./status { Status }
+import ./timetable { Timetable }
+import ./timetable_rules { booking_refusal, played_by_hand, was_booked, with_due_sent }
 
-// Whether the plant has changed as the command says, and in no other way.
-pub spec fn has_obeyed(order: Command, was: Plant, now: Plant) -> Bool {
+pub data Simulation { plant: Plant, timetable: Timetable }
+
+pub fn Simulation.new() -> Simulation {
+  Simulation { plant: Plant.new(), timetable: Timetable.new() }
+}
+
+pub fn Simulation.advance(edit self, seconds: Int) { @timetable.play(edit @plant, seconds) }
+
+// Whether this long has passed, just as if each booked change had been sent by hand at its time.
+pub spec fn has_played_for(seconds: Int, was: Simulation, now: Simulation) -> Bool {
+  now.timetable == was.timetable
+    and now.plant == played_by_hand(was.plant, was.timetable.bookings, seconds)
+}
+
+// Why a command that's well formed can't be obeyed at present.
+pub spec fn refusal_of(order: Command, was: Simulation) -> Refusal? {
   match order {
-    :status => now == was
-    :change(wanted) => was_made(wanted, was, now)
-    :advance(seconds) => has_run_for(seconds, was, now)
-    :reset => now == Plant.new()
+    :book(when, _) => booking_refusal(when, was.plant.seconds, was.timetable)
+    else => none
   }
 }
 
-pub fn obey(edit plant: Plant, order: Command) {
-  claim has_obeyed(order, old plant, plant)
+// Whether the plant and its timetable have changed as the command says, and in no other way.
+pub spec fn has_obeyed(order: Command, was: Simulation, now: Simulation) -> Bool {
+  match order {
+    :status => now == was
+    :change(wanted) => was_made(wanted, was.plant, now.plant) and now.timetable == was.timetable
+    :advance(seconds) => has_played_for(seconds, was, now)
+    :reset => now == Simulation.new()
+    :book(when, wanted) => was_booked(when, wanted, was.plant.seconds, was.timetable, now.timetable)
+      and now.plant
+        == with_due_sent(was.plant, now.timetable.bookings[was.timetable.bookings.size..])
+  }
+}
+
+// Returns the number of the booking, if that's what the command was.
+pub fn Simulation.obey(edit self, order: Command) -> Int? fails Refusal {
+  claim if refusal_of(order, old self) is some(reason) {
+    fails why and why == reason and self == old self
+  } else {
+    succeeds
+      and has_obeyed(order, old self, self)
+      and result == if order is :book(_, _) { some(@timetable.last_number) } else { none }
+  }
 
   match order {
     :status => {}
-    :change(wanted) => wanted.make(edit plant)
-    :advance(seconds) => plant.advance(seconds)
-    :reset => plant = Plant.new()
+    :change(wanted) => wanted.make(edit @plant)
+    :advance(seconds) => @advance(seconds)
+    :reset => self = Simulation.new()
+    :book(when, wanted) => return @timetable.book(edit @plant, when, wanted)
   }
+
+  none
+}
+
+// Whether obeying this command would make such a change, by hand or by a booking.
+fn Simulation.would_make(self, order: Command, is_such: fn(Change) -> Bool) -> Bool {
+  now = @plant.seconds
+  match order {
+    :status | :reset => false
+    :change(wanted) => is_such(wanted)
+    :advance(seconds) => @timetable.bookings.any(
+      booking => is_such(booking.change)
+        and booking.next_after(now) is some(next)
+        and next - now <= seconds
+    )
+    :book(when, wanted) => is_such(wanted) and match when {
+      :at(time) => time == now
+      :after(delay) => delay == 0
+      :daily(time) => time == now % 86_400
+    }
+  }
+}
+
+fn Simulation.would_exceed(self, order: Command, limit: Flow) -> Bool {
+  @would_make(order, change => change is :demand(flow) and flow > limit)
 }
 
 // The wards don't go short within the hours that a status reports, whatever callers do next, unless
-// they raise the demand above what it was or reset the plant. This is here only to be proved.
-pub fn keeps_promised_hours(start: Plant, orders: [Command]) -> Bool {
+// they raise the demand above what it was or reset the plant. A booked rise counts once it's made.
+// This is here only to be proved.
+pub fn keeps_promised_hours(from: Simulation, orders: [Command]) -> Bool {
   claim result
 
+  start = from.plant
   hours = Status.of(start).reserve.hours else return true
-  var plant = copy start
+  var now = copy from
   for order in orders {
-    invariant plant.demand <= start.demand and plant.seconds >= start.seconds
-    invariant spends_reserve_on_demand(plant.seconds - start.seconds, start, plant)
+    invariant now.plant.demand <= start.demand and now.plant.seconds >= start.seconds
+    invariant spends_reserve_on_demand(now.plant.seconds - start.seconds, start, now.plant)
 
-    if order == :reset or (order is :change(:demand(flow)) and flow > start.demand) { break }
-    obey(edit plant, order)
+    if order == :reset or now.would_exceed(order, start.demand) { break }
+    _ = now.obey(order) catch _ { continue }
   }
 
-  has_expired = i128(plant.seconds) - start.seconds > i128(hours.units) * 36
-  has_expired or plant.meters.unmet == start.meters.unmet
+  has_expired = i128(now.plant.seconds) - start.seconds > i128(hours.units) * 36
+  has_expired or now.plant.meters.unmet == start.meters.unmet
 }
 
 // Until the demand goes over 630 L/min, nothing but a power cut opens the vent, whatever else
-// callers do. So once it has closed after a cut, it stays closed. This is here only to be proved.
+// callers do or book. So once it has closed after a cut, it stays closed. This is here only to be
+// proved.
 pub fn keeps_vent_closed(orders: [Command]) -> Bool {
   claim result
 
-  var plant = Plant.new()
+  var now = Simulation.new()
   for order in orders {
-    invariant plant.demand <= 630 and plant.is_keeping_up()
+    invariant now.plant.demand <= 630 and now.plant.is_keeping_up()
 
-    if order is :change(:demand(flow)) and flow > 630 { break }
-    was_supplying = plant.has_power and plant.route == :tank
-    vented = plant.meters.vented.total
-    obey(edit plant, order)
-    if was_supplying and (plant.route == :vent or plant.meters.vented.total > vented) {
-      return false
-    }
+    if now.would_exceed(order, 630) { break }
+    was_supplying = now.plant.has_power and now.plant.route == :tank
+    has_booked_cut =
+      order is :advance(_) and now.would_make(order, change => change == :power(false))
+    vented = now.plant.meters.vented.total
+    _ = now.obey(order) catch _ { continue }
+    has_vented = now.plant.route == :vent or now.plant.meters.vented.total > vented
+    if was_supplying and not has_booked_cut and has_vented { return false }
   }
 
   true

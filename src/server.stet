@@ -3,9 +3,9 @@ import json { Json }
 import lru { Lru }
 import net
 import ./command { Command, Request, max_advance }
-import ./orders { has_obeyed, obey }
+import ./orders { Simulation, has_obeyed, has_played_for, refusal_of }
 import ./pace { Pace, Speed }
-import ./plant { Plant, has_run_for, spends_reserve_on_demand }
+import ./plant { Plant }
 import ./status { Status }
 import ./status_rules { shows_no_harm, shows_plant }
 
@@ -13,20 +13,25 @@ const remember_for = 1m
 const max_remembered = 10_000
 
 // A reply has either a status or an error.
-pub data Reply is Json { id: Text? = none, status: Status? = none, error: Text? = none }
+pub data Reply is Json {
+  id: Text? = none,
+  status: Status? = none,
+  booked: Int? = none,
+  error: Text? = none,
+}
 
 // A change that a caller gave an id. Datagrams can be lost or duplicated, so it may come again.
 data SentChange { sender: net.Peer, id: Text, order: Command }
 
-pub type Server { plant: Plant, pace: Pace, replies: Lru<SentChange, Text> }
+pub type Server { simulation: Simulation, pace: Pace, replies: Lru<SentChange, Text> }
   claim lru.is_well_formed(@replies)
   claim @replies.max_entries == 10_000 and @replies.max_weight == 10_000
 
 pub fn Server.new(speed: Speed, now: MonotonicTime) -> Server {
-  claim result.plant == Plant.new()
+  claim result.simulation == Simulation.new()
 
   Server {
-    plant: Plant.new(),
+    simulation: Simulation.new(),
     pace: Pace.new(speed, now),
     replies: Lru.new(max_entries: max_remembered, max_weight: max_remembered),
   }
@@ -38,17 +43,21 @@ pub spec fn Server.is_up_to_date(self, now: MonotonicTime) -> Bool { @pace.time_
 // Runs the plant for the time that's due, or a week of it, and returns whether that was all.
 pub fn Server.catch_up(edit self, now: MonotonicTime) -> Bool {
   claim result == @is_up_to_date(now)
-  claim has_run_for(@plant.seconds - old @plant.seconds, old @plant, @plant)
-  claim spends_reserve_on_demand(@plant.seconds - old @plant.seconds, old @plant, @plant)
+  claim has_played_for(
+    @simulation.plant.seconds - old @simulation.plant.seconds,
+    old @simulation,
+    @simulation,
+  )
 
   // No time is dropped or run twice: what was due has either been run or is still due.
   claim if (old @pace).time_due(now) >= 0s {
     @pace.time_due(now) >= 0s
-      and (@plant.seconds - old @plant.seconds) * 1_000_000 + @pace.time_due(now).micros()
+      and (@simulation.plant.seconds - old @simulation.plant.seconds) * 1_000_000
+          + @pace.time_due(now).micros()
         == (old @pace).time_due(now).micros()
   }
 
-  @plant.advance(@pace.take_seconds(now, at_most: max_advance))
+  @simulation.advance(@pace.take_seconds(now, at_most: max_advance))
   not @pace.is_behind()
 }
 
@@ -59,26 +68,41 @@ fn Reply.line(self) -> Text {
 }
 
 // Whether a caller that reads this JSON gets its id back, and a status that's right for this plant.
-spec fn reports(line: Str, id: Text?, plant: Plant) -> Bool {
+spec fn reports(line: Str, id: Text?, plant: Plant, booked: Int?) -> Bool {
   any reply: Reply {
     json.means(line, reply)
       and reply.id == id
       and reply.error is none
+      and reply.booked == booked
       and reply.status is some(shown)
       and shows_plant(shown, plant)
       and shows_no_harm(shown)
   }
 }
 
-fn Server.carry_out(edit self, order: Command, id: Text?) -> Text {
-  claim has_obeyed(order, old @plant, @plant)
-  claim reports(result, id, @plant)
+// Whether the command was obeyed or refused as it should be, and this JSON says so.
+spec fn answers(line: Str, id: Text?, order: Command, was: Simulation, now: Simulation) -> Bool {
+  if refusal_of(order, was) is some(why) {
+    return now == was and json.means(line, Reply { id, error: why.message })
+  }
 
-  obey(edit @plant, order)
-  Reply { id, status: Status.of(@plant) }.line()
+  has_obeyed(order, was, now) and match order {
+    :book(_, _) => reports(line, id, now.plant, booked: now.timetable.last_number)
+    else => reports(line, id, now.plant, booked: none)
+  }
 }
 
-// A repeat gets the reply that the first one got.
+fn Server.carry_out(edit self, order: Command, id: Text?) -> Text {
+  claim answers(result, id, order, old @simulation, @simulation)
+
+  booked = @simulation.obey(order) catch refusal {
+    return Reply { id, error: refusal.message }.line()
+  }
+
+  Reply { id, status: Status.of(@simulation.plant), booked }.line()
+}
+
+// A repeat gets the reply that the first one got, even if that was a refusal.
 fn Server.carry_out_once(edit self, change: SentChange, now: MonotonicTime) -> Text {
   claim lru.value_of(@replies, change) == result
 
@@ -116,23 +140,21 @@ pub fn Server.reply_to(edit self, sender: net.Peer, datagram: [u8], now: Monoton
   proved require @is_up_to_date(now)
 
   claim (result is none) == (Request.read(datagram) is none)
-  claim if result is none { @plant == old @plant }
+  claim if result is none { @simulation == old @simulation }
 
   // A bad request is told why, and changes nothing.
   claim if Request.read(datagram) is some(asked) and asked.command() fails why {
-    @plant == old @plant
+    @simulation == old @simulation
       and result is some(line)
       and json.means(line, Reply { id: asked.id, error: why.message })
   }
 
-  // A repeat changes nothing, and any other request is carried out and told the new status.
+  // A repeat changes nothing, and any other request is answered as things stand.
   claim if Request.read(datagram) is some(asked) and asked.command() returns wanted {
     if (old self).first_reply(sender, asked.id, wanted, now) is some(first) {
-      @plant == old @plant and result == first
+      @simulation == old @simulation and result == first
     } else {
-      has_obeyed(wanted, old @plant, @plant)
-        and result is some(line)
-        and reports(line, asked.id, @plant)
+      result is some(line) and answers(line, asked.id, wanted, old @simulation, @simulation)
     }
   }
 

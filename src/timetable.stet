@@ -5,6 +5,7 @@
 import ./change { Change }
 import ./command { Refusal }
 import ./plant { Plant, Time }
+import ./timetable_rules { booking_refusal, falls_on, played_by_hand, was_booked, with_due_sent }
 
 const day = 24 * 3600
 pub const max_days_ahead = 365
@@ -33,18 +34,13 @@ fn later_by(now: Time, seconds: Size) -> Time {
   now.checked_add(seconds) else panic("the clock lasts for millions of simulated years")
 }
 
-// Whether README.md says that this booking is made at this second.
-pub spec fn falls_on(booking: Booking, second: Int) -> Bool {
-  if booking.is_daily { second % 86_400 == booking.at } else { second == booking.at }
-}
-
 fn Booking.is_due(self, now: Time) -> Bool {
   claim result == falls_on(self, now)
 
   @at == if @is_daily { now % day } else { now }
 }
 
-fn Booking.next_after(self, now: Time) -> Time? {
+pub fn Booking.next_after(self, now: Time) -> Time? {
   if @is_daily { return later_by(now, day - (now - @at).floor_mod(day)) }
   if @at > now { @at } else { none }
 }
@@ -67,9 +63,19 @@ fn When.booked_time(self, now: Time) -> Time fails Refusal {
 }
 
 // Returns the booking's number. If it's due at the present, it's made at once.
-pub fn Timetable.book(edit self, edit plant: Plant, when: When, change: Change) -> Int {
+pub fn Timetable.book(edit self, edit plant: Plant, when: When, change: Change) -> Int
+    fails Refusal {
+  claim if booking_refusal(when, old plant.seconds, old self) is some(reason) {
+    fails why and why == reason and self == old self and plant == old plant
+  } else {
+    succeeds
+      and result == @last_number
+      and was_booked(when, change, old plant.seconds, old self, self)
+      and plant == with_due_sent(old plant, @bookings[old @bookings.size..])
+  }
+
   at = when.booked_time(plant.seconds)
-  if @bookings.size == max_bookings { fail Refusal.full_timetable }
+  if @bookings.size == max_bookings { fail :full_timetable }
   @last_number += 1
   booking = Booking { number: @last_number, change, at, is_daily: when is :daily(_) }
   @bookings.push(booking)
@@ -85,6 +91,8 @@ fn Timetable.make_due(self, edit plant: Plant) {
 
 // Runs the plant, and makes each booked change as the clock reaches its time.
 pub fn Timetable.play(self, edit plant: Plant, seconds: Int) {
+  claim plant == played_by_hand(old plant, @bookings, seconds)
+
   // Looking through the bookings every second would take longer than running the plant.
   var next = @next_after(plant.seconds)
   for _ in 0..seconds {

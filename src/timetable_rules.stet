@@ -1,0 +1,72 @@
+// What a timetable has to do, as README.md describes it. Only claims use this.
+//
+// It writes out its own numbers, and calls none of the timetable's code, so that one slip can't
+// change both.
+import ./change { Change }
+import ./command { Refusal }
+import ./plant { Plant }
+import ./timetable { Booking, Timetable, When }
+
+// Whether this booking is to be made at this second.
+pub spec fn falls_on(booking: Booking, second: Int) -> Bool {
+  if booking.is_daily { second % 86_400 == booking.at } else { second == booking.at }
+}
+
+// These two are what a caller could do with no timetable: send a change, and `advance 1`.
+pub fn after_change(plant: Plant, change: Change) -> Plant {
+  var changed = copy plant
+  change.make(edit changed)
+  changed
+}
+
+// To a proof, this is none if a total overflows.
+pub fn after_second(plant: Plant) -> Plant? {
+  var later = copy plant
+  later.advance(1)
+  later
+}
+
+// The plant once each change that falls on its present second has been sent by hand, in order.
+pub spec fn with_due_sent(plant: Plant, bookings: [Booking]) -> Plant {
+  last = bookings.last() else return plant
+  before = with_due_sent(plant, bookings[..bookings.size - 1])
+  if falls_on(last, plant.seconds) { after_change(before, last.change) } else { before }
+}
+
+// The plant after this long, if it's advanced a second at a time and the changes are sent by hand.
+pub spec fn played_by_hand(plant: Plant, bookings: [Booking], seconds: Int) -> Plant? {
+  if seconds <= 0 { return plant }
+  before = try played_by_hand(plant, bookings, seconds - 1)
+  with_due_sent(try after_second(before), bookings)
+}
+
+spec fn booked_time(when: When, now: Int) -> Int {
+  match when {
+    :at(time) => time
+    :after(delay) => now + delay
+    :daily(time) => time
+  }
+}
+
+pub spec fn booking_refusal(when: When, now: Int, timetable: Timetable) -> Refusal? {
+  if when is not :daily(_) and booked_time(when, now) < now { return :past_time }
+  if booked_time(when, now) > now + 31_536_000 { return :distant_time }
+  if timetable.bookings.size >= 100 { :full_timetable } else { none }
+}
+
+// Whether the timetable has gained just this booking, under the next number.
+pub spec fn was_booked(
+  when: When,
+  change: Change,
+  at: Int,
+  was: Timetable,
+  now: Timetable,
+) -> Bool {
+  now.last_number == was.last_number + 1
+    and now.bookings.last() is some(added)
+    and now.bookings == was.bookings + [added]
+    and added.number == now.last_number
+    and added.change == change
+    and added.at == booked_time(when, at)
+    and added.is_daily == (when is :daily(_))
+}
