@@ -9,11 +9,20 @@ pub const max_advance = 7 * 24 * 3600
 
 pub type Advance = Int where 0 <= it <= max_advance
 
-pub type Command = status | change(Change) | advance(Advance) | reset | book(When, Change)
+pub type Command =
+  | status
+  | change(Change)
+  | advance(Advance)
+  | reset
+  | book(When, Change)
+  | timetable
+
+// Whether it only asks how things stand.
+pub fn Command.is_poll(self) -> Bool { self is :status | :timetable }
 
 pub table Refusal | message: Str {
   missing_id      | "an id is missing after the #"
-  unknown_command | "the commands are status, demand, power, replace, advance, reset, at, after and daily"
+  unknown_command | "the commands are status, demand, power, replace, advance, reset, at, after, daily and timetable"
   bad_status      | "status takes nothing after it"
   bad_demand      | "demand takes a whole number of litres a minute, from 0 to {max_flow}"
   bad_power       | "power takes on or off"
@@ -23,6 +32,7 @@ pub table Refusal | message: Str {
   bad_time        | "a time is whole seconds, or hours and minutes as in 7:05"
   bad_time_of_day | "a daily time is under 24:00"
   bad_change      | "the change to book is demand 0 to {max_flow}, power on or off, or replace a or b"
+  bad_timetable   | "timetable takes nothing after it"
   past_time       | "that time is in the past"
   distant_time    | "that time is too distant, at more than {max_days_ahead} days ahead"
   full_timetable  | "the timetable is full, with {max_bookings} bookings"
@@ -67,6 +77,7 @@ spec fn asks_for(words: [Str], order: Command) -> Bool {
     :book(when, wanted) => words.size >= 2
       and gives_when(words[0], words[1], when)
       and asks_for_change(words[2..], wanted)
+    :timetable => words is ["timetable"]
   }
 }
 
@@ -115,6 +126,8 @@ fn parse(words: [Str]) -> Command fails Refusal {
     ["after", time, ..] => parse_booking(:after(parse_time(time)), words[2..])
     ["daily", time, ..] => parse_booking(:daily(parse_time_of_day(time)), words[2..])
     ["at"] | ["after"] | ["daily"] => fail :bad_time
+    ["timetable"] => :timetable
+    ["timetable", ..] => fail :bad_timetable
     else => fail :unknown_command
   }
 }

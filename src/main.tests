@@ -2,6 +2,7 @@
 import json
 import tasks
 import server/scenarios { checkpoint, send_sigterm, udp_connect_to, wait, write_bytes }
+import ./listing { ListedBooking }
 import ./server { Reply }
 import ./status { Status, Totals }
 
@@ -30,6 +31,10 @@ fn ask(request: Str, caller: Str = "ann") -> Status {
 // Returns the booking's number.
 fn book(request: Str, caller: Str = "ann") -> Int {
   json.decode<Reply>(send(request, caller)).booked else panic("nothing was booked")
+}
+
+fn listed(request: Str = "timetable") -> List<ListedBooking> {
+  json.decode<Reply>(send(request)).timetable else panic("nothing was listed")
 }
 
 fn refusal(request: Str) -> Text {
@@ -544,5 +549,52 @@ test "a booking is made while nobody calls" {
     _ = ask("at 1:00 demand 0")
     wait(100s)
     expect ask("status").total_litres.delivered == 12_000
+  })
+}
+
+test "the timetable lists each booking, and when it will next be made" {
+  with_server(() => {
+    for request in ["at 60 demand 700", "daily 0:01 demand 300"] { _ = book(request) }
+    expect ask("advance 60").wards.demand_lpm == 300
+    reply = json.decode<Reply>(send("at 60 power off"))
+    expect reply.booked == 3 and reply.status?.has_power == false
+    expect refusal("at 59 power on") == "that time is in the past"
+    pieces = [
+      `{"timetable":[{"number":1,"change":"demand 700","at":60,"is_daily":false,"next":null},`,
+      `{"number":2,"change":"demand 300","at":60,"is_daily":true,"next":86460},`,
+      `{"number":3,"change":"power off","at":60,"is_daily":false,"next":null}]}`,
+    ]
+
+    expect send("timetable") == pieces.join("") + "\n"
+  })
+}
+
+test "a listing carries its id, and is never a repeat" {
+  with_server(() => {
+    expect send("#t timetable") == `{"id":"t","timetable":[]}` + "\n"
+    _ = book("at 5 power off")
+    expect listed("#t timetable").size == 1
+  })
+}
+
+test "a delivery is booked once, and adds nothing to the hours before it comes" {
+  with_server(() => {
+    for request in ["demand 1000", "power off"] { _ = ask(request) }
+    expect ask("advance 9000").reserve.a.is_flagged_empty
+    first = send("#d after 1:00 replace a")
+    reply = json.decode<Reply>(first)
+    expect reply.booked == 1 and reply.status?.reserve.hours == 1.63
+
+    _ = ask("advance 600")
+    expect send("#d after 1:00 replace a") == first
+    expect listed() == [
+      ListedBooking { number: 1, change: "replace a", at: 12_600, is_daily: false, next: 12_600 },
+    ]
+
+    waiting = ask("advance 2999").reserve.a
+    expect waiting.litres == 0 and waiting.is_flagged_empty
+    banks = ask("advance 1").reserve
+    expect banks.a.litres == 120_000 and not banks.a.is_flagged_empty
+    expect banks.duty == :b and banks.b.litres == 38_396
   })
 }

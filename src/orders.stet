@@ -32,7 +32,7 @@ pub spec fn refusal_of(order: Command, was: Simulation) -> Refusal? {
 // Whether the plant and its timetable have changed as the command says, and in no other way.
 pub spec fn has_obeyed(order: Command, was: Simulation, now: Simulation) -> Bool {
   match order {
-    :status => now == was
+    :status | :timetable => now == was
     :change(wanted) => was_made(wanted, was.plant, now.plant) and now.timetable == was.timetable
     :advance(seconds) => has_played_for(seconds, was, now)
     :reset => now == Simulation.new()
@@ -53,7 +53,7 @@ pub fn Simulation.obey(edit self, order: Command) -> Int? fails Refusal {
   }
 
   match order {
-    :status => {}
+    :status | :timetable => {}
     :change(wanted) => wanted.make(edit @plant)
     :advance(seconds) => @advance(seconds)
     :reset => self = Simulation.new()
@@ -67,7 +67,7 @@ pub fn Simulation.obey(edit self, order: Command) -> Int? fails Refusal {
 fn Simulation.would_make(self, order: Command, is_such: fn(Change) -> Bool) -> Bool {
   now = @plant.seconds
   match order {
-    :status | :reset => false
+    :status | :timetable | :reset => false
     :change(wanted) => is_such(wanted)
     :advance(seconds) => @timetable.bookings.any(
       booking => is_such(booking.change)

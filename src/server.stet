@@ -3,20 +3,23 @@ import json { Json }
 import lru { Lru }
 import net
 import ./command { Command, Request, max_advance }
+import ./listing { ListedBooking, list_bookings }
 import ./orders { Simulation, has_obeyed, has_played_for, refusal_of }
 import ./pace { Pace, Speed }
 import ./plant { Plant }
 import ./status { Status }
 import ./status_rules { shows_no_harm, shows_plant }
+import ./timetable_rules { lists_bookings }
 
 const remember_for = 1m
 const max_remembered = 10_000
 
-// A reply has either a status or an error.
+// A reply has a status, a timetable or an error. A booking's has its number beside the status.
 pub data Reply is Json {
   id: Text? = none,
   status: Status? = none,
   booked: Int? = none,
+  timetable: List<ListedBooking>? = none,
   error: Text? = none,
 }
 
@@ -73,10 +76,24 @@ spec fn reports(line: Str, id: Text?, plant: Plant, booked: Int?) -> Bool {
     json.means(line, reply)
       and reply.id == id
       and reply.error is none
+      and reply.timetable is none
       and reply.booked == booked
       and reply.status is some(shown)
       and shows_plant(shown, plant)
       and shows_no_harm(shown)
+  }
+}
+
+// Whether a caller that reads this JSON gets its id back, the timetable and nothing else.
+spec fn lists(line: Str, id: Text?, simulation: Simulation) -> Bool {
+  any reply: Reply {
+    json.means(line, reply)
+      and reply.id == id
+      and reply.error is none
+      and reply.status is none
+      and reply.booked is none
+      and reply.timetable is some(listed)
+      and lists_bookings(listed, simulation.timetable.bookings, simulation.plant.seconds)
   }
 }
 
@@ -87,6 +104,7 @@ spec fn answers(line: Str, id: Text?, order: Command, was: Simulation, now: Simu
   }
 
   has_obeyed(order, was, now) and match order {
+    :timetable => lists(line, id, now)
     :book(_, _) => reports(line, id, now.plant, booked: now.timetable.last_number)
     else => reports(line, id, now.plant, booked: none)
   }
@@ -94,6 +112,11 @@ spec fn answers(line: Str, id: Text?, order: Command, was: Simulation, now: Simu
 
 fn Server.carry_out(edit self, order: Command, id: Text?) -> Text {
   claim answers(result, id, order, old @simulation, @simulation)
+
+  if order == :timetable {
+    listed = list_bookings(@simulation.timetable, @simulation.plant.seconds)
+    return Reply { id, timetable: listed }.line()
+  }
 
   booked = @simulation.obey(order) catch refusal {
     return Reply { id, error: refusal.message }.line()
@@ -121,14 +144,14 @@ spec fn Server.first_reply(
   order: Command,
   now: MonotonicTime,
 ) -> Text? {
-  if order == :status { return none }
+  if order is :status | :timetable { return none }
   lru.live_value_of(@replies, SentChange { sender, id: try id, order }, now)
 }
 
 // Whether this datagram, from this sender, asks for this change.
 spec fn is_sent_as(change: SentChange, sender: net.Peer, datagram: [u8]) -> Bool {
   change.sender == sender
-    and change.order != :status
+    and not (change.order is :status | :timetable)
     and Request.read(datagram) is some(asked)
     and asked.id == change.id
     and asked.command() returns wanted
@@ -173,7 +196,7 @@ pub fn Server.reply_to(edit self, sender: net.Peer, datagram: [u8], now: Monoton
   }
 
   // Polls aren't remembered, so a busy dashboard can't push changes out.
-  if order != :status and request.id is some(id) {
+  if not order.is_poll() and request.id is some(id) {
     @carry_out_once(SentChange { sender, id, order }, now)
   } else {
     @carry_out(order, request.id)

@@ -37,3 +37,10 @@ test "a change that's made again after its minute is remembered as the newest" {
   _ = server.ask("#y advance 0", start + 61s)
   expect server.ask("#x advance 60", start + 62s) == 120
 }
+
+test "a poll isn't remembered" {
+  now = Clock.monotonic()
+  var server = Server.new(0, now)
+  _ = server.reply_to(fake_sender([127, 0, 0, 1], 5000), each("#1 status", "#1 timetable"), now)
+  expect server.replies.size() == 0
+}

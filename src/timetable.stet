@@ -5,7 +5,9 @@
 import ./change { Change }
 import ./command { Refusal }
 import ./plant { Plant, Time }
-import ./timetable_rules { booking_refusal, falls_on, played_by_hand, was_booked, with_due_sent }
+import ./timetable_rules {
+  booking_refusal, falls_on, is_next, played_by_hand, was_booked, with_due_sent,
+}
 
 const day = 24 * 3600
 pub const max_days_ahead = 365
@@ -41,6 +43,8 @@ fn Booking.is_due(self, now: Time) -> Bool {
 }
 
 pub fn Booking.next_after(self, now: Time) -> Time? {
+  claim is_next(result, self, now)
+
   if @is_daily { return later_by(now, day - (now - @at).floor_mod(day)) }
   if @at > now { @at } else { none }
 }

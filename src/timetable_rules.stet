@@ -4,6 +4,7 @@
 // change both.
 import ./change { Change }
 import ./command { Refusal }
+import ./listing { ListedBooking }
 import ./plant { Plant }
 import ./timetable { Booking, Timetable, When }
 
@@ -69,4 +70,24 @@ pub spec fn was_booked(
     and added.change == change
     and added.at == booked_time(when, at)
     and added.is_daily == (when is :daily(_))
+}
+
+// Whether `next` is the first second after `now` that this booking falls on, or none if there's
+// none.
+pub spec fn is_next(next: Int?, booking: Booking, now: Int) -> Bool {
+  if next is some(second) {
+    now < second and falls_on(booking, second) and (not booking.is_daily or second <= now + 86_400)
+  } else {
+    not booking.is_daily and booking.at <= now
+  }
+}
+
+// This leaves out how each change is worded.
+pub spec fn lists_bookings(listed: [ListedBooking], bookings: [Booking], now: Int) -> Bool {
+  listed.size == bookings.size and every i in 0..bookings.size {
+    listed[i].number == bookings[i].number
+      and listed[i].at == bookings[i].at
+      and listed[i].is_daily == bookings[i].is_daily
+      and is_next(listed[i].next, bookings[i], now)
+  }
 }
