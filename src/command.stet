@@ -16,13 +16,15 @@ pub type Command =
   | reset
   | book(When, Change)
   | timetable
+  | cancel(Size)
+  | cancel_all
 
 // Whether it only asks how things stand.
 pub fn Command.is_poll(self) -> Bool { self is :status | :timetable }
 
 pub table Refusal | message: Str {
   missing_id      | "an id is missing after the #"
-  unknown_command | "the commands are status, demand, power, replace, advance, reset, at, after, daily and timetable"
+  unknown_command | "the commands are status, demand, power, replace, advance, reset, at, after, daily, timetable and cancel"
   bad_status      | "status takes nothing after it"
   bad_demand      | "demand takes a whole number of litres a minute, from 0 to {max_flow}"
   bad_power       | "power takes on or off"
@@ -33,9 +35,11 @@ pub table Refusal | message: Str {
   bad_time_of_day | "a daily time is under 24:00"
   bad_change      | "the change to book is demand 0 to {max_flow}, power on or off, or replace a or b"
   bad_timetable   | "timetable takes nothing after it"
+  bad_cancel      | "cancel takes a booking's number, or all"
   past_time       | "that time is in the past"
   distant_time    | "that time is too distant, at more than {max_days_ahead} days ahead"
   full_timetable  | "the timetable is full, with {max_bookings} bookings"
+  unknown_number  | "that number is unknown: no booking on the timetable has it"
 }
 
 spec fn asks_for_change(words: [Str], wanted: Change) -> Bool {
@@ -78,6 +82,8 @@ spec fn asks_for(words: [Str], order: Command) -> Bool {
       and gives_when(words[0], words[1], when)
       and asks_for_change(words[2..], wanted)
     :timetable => words is ["timetable"]
+    :cancel(number) => words is ["cancel", digits] and digits.parse_size_clamped() == number
+    :cancel_all => words is ["cancel", "all"]
   }
 }
 
@@ -128,6 +134,9 @@ fn parse(words: [Str]) -> Command fails Refusal {
     ["at"] | ["after"] | ["daily"] => fail :bad_time
     ["timetable"] => :timetable
     ["timetable", ..] => fail :bad_timetable
+    ["cancel", "all"] => :cancel_all
+    ["cancel", digits] if digits.parse_size_clamped() is some(number) => :cancel(number)
+    ["cancel", ..] => fail :bad_cancel
     else => fail :unknown_command
   }
 }

@@ -75,3 +75,9 @@ test "only a demand, the power or a replacement can be booked" {
   words = each("", "demand 10001", "power", "power on 1", "reset", "advance 1", "at 6 power off")
   expect parse_line("at 5 {words}") fails :bad_change
 }
+
+test "cancel takes a number, or all" {
+  expect parse_line("cancel 7") == :cancel(7)
+  expect parse_line("cancel all") == :cancel_all
+  expect parse_line("cancel {each("", "-1", "x", "1 2", "all 1")}") fails :bad_cancel
+}

@@ -598,3 +598,42 @@ test "a delivery is booked once, and adds nothing to the hours before it comes" 
     expect banks.duty == :b and banks.b.litres == 38_396
   })
 }
+
+test "a full timetable takes no more until one is cancelled, even once they've all been made" {
+  with_server(() => {
+    for number in 1..=100 { expect book("at {number} demand {number}") == number }
+    expect refusal("at 101 demand 101").contains("full")
+    expect ask("advance 100").wards.demand_lpm == 100
+    made = listed()
+    expect made.size == 100 and made.all(booking => booking.next is none)
+    expect refusal("at 101 demand 101").contains("full")
+
+    _ = ask("cancel 40")
+    expect book("at 101 demand 101") == 101
+    expect listed().map(booking => booking.number)
+      == List.filled_by(101, i => i + 1).filter(number => number != 40)
+  })
+}
+
+test "cancelling stops a booking from being made, undoes nothing and frees no number" {
+  request = each("cancel 1", "cancel all")
+  with_server(() => {
+    _ = book("daily 5 demand 300")
+    before = ask("advance 5")
+    expect ask(request) == before and listed().is_empty()
+    expect refusal("cancel {each("1", "0", "2", "9".repeat(30))}").contains("unknown")
+
+    _ = ask("demand 250")
+    expect ask("advance 86400").wards.demand_lpm == 250
+    expect book("after 5 power off") == 2
+  })
+}
+
+test "a late copy of a cancel doesn't remove a newer booking" {
+  request = each("#c cancel 1", "#c cancel all")
+  with_server(() => {
+    first = send(request)
+    _ = book("at 100 power off")
+    expect send(request) == first and listed().size == 1
+  })
+}

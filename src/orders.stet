@@ -5,7 +5,9 @@ import ./gas { Flow }
 import ./plant { Plant, spends_reserve_on_demand }
 import ./status { Status }
 import ./timetable { Timetable }
-import ./timetable_rules { booking_refusal, played_by_hand, was_booked, with_due_sent }
+import ./timetable_rules {
+  booking_refusal, played_by_hand, was_booked, was_canceled, with_due_sent,
+}
 
 pub data Simulation { plant: Plant, timetable: Timetable }
 
@@ -25,6 +27,8 @@ pub spec fn has_played_for(seconds: Int, was: Simulation, now: Simulation) -> Bo
 pub spec fn refusal_of(order: Command, was: Simulation) -> Refusal? {
   match order {
     :book(when, _) => booking_refusal(when, was.plant.seconds, was.timetable)
+    :cancel(number) if not was.timetable.bookings.any(booking => booking.number == number) =>
+      :unknown_number
     else => none
   }
 }
@@ -39,6 +43,10 @@ pub spec fn has_obeyed(order: Command, was: Simulation, now: Simulation) -> Bool
     :book(when, wanted) => was_booked(when, wanted, was.plant.seconds, was.timetable, now.timetable)
       and now.plant
         == with_due_sent(was.plant, now.timetable.bookings[was.timetable.bookings.size..])
+    :cancel(number) => now.plant == was.plant and was_canceled(number, was.timetable, now.timetable)
+    :cancel_all => now.plant == was.plant
+      and now.timetable.bookings.is_empty()
+      and now.timetable.last_number == was.timetable.last_number
   }
 }
 
@@ -58,6 +66,8 @@ pub fn Simulation.obey(edit self, order: Command) -> Int? fails Refusal {
     :advance(seconds) => @advance(seconds)
     :reset => self = Simulation.new()
     :book(when, wanted) => return @timetable.book(edit @plant, when, wanted)
+    :cancel(number) => @timetable.cancel(number)
+    :cancel_all => @timetable.cancel_all()
   }
 
   none
@@ -67,7 +77,7 @@ pub fn Simulation.obey(edit self, order: Command) -> Int? fails Refusal {
 fn Simulation.would_make(self, order: Command, is_such: fn(Change) -> Bool) -> Bool {
   now = @plant.seconds
   match order {
-    :status | :timetable | :reset => false
+    :status | :timetable | :reset | :cancel(_) | :cancel_all => false
     :change(wanted) => is_such(wanted)
     :advance(seconds) => @timetable.bookings.any(
       booking => is_such(booking.change)

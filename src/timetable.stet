@@ -6,7 +6,7 @@ import ./change { Change }
 import ./command { Refusal }
 import ./plant { Plant, Time }
 import ./timetable_rules {
-  booking_refusal, falls_on, is_next, played_by_hand, was_booked, with_due_sent,
+  booking_refusal, falls_on, is_next, played_by_hand, was_booked, was_canceled, with_due_sent,
 }
 
 const day = 24 * 3600
@@ -86,6 +86,19 @@ pub fn Timetable.book(edit self, edit plant: Plant, when: When, change: Change) 
   if booking.is_due(plant.seconds) { change.make(edit plant) }
   booking.number
 }
+
+pub fn Timetable.cancel(edit self, number: Int) fails Refusal {
+  claim if (old @bookings).any(booking => booking.number == number) {
+    succeeds and was_canceled(number, old self, self)
+  } else {
+    fails why and why == :unknown_number and self == old self
+  }
+
+  if not @bookings.any(booking => booking.number == number) { fail :unknown_number }
+  @bookings.retain(booking => booking.number != number)
+}
+
+pub fn Timetable.cancel_all(edit self) { @bookings.clear() }
 
 fn Timetable.make_due(self, edit plant: Plant) {
   for booking in @bookings {

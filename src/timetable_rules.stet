@@ -72,6 +72,12 @@ pub spec fn was_booked(
     and added.is_daily == (when is :daily(_))
 }
 
+// Whether the timetable has lost just this booking, and won't use its number again.
+pub spec fn was_canceled(number: Int, was: Timetable, now: Timetable) -> Bool {
+  now.last_number == was.last_number
+    and now.bookings == was.bookings.filter(booking => booking.number != number)
+}
+
 // Whether `next` is the first second after `now` that this booking falls on, or none if there's
 // none.
 pub spec fn is_next(next: Int?, booking: Booking, now: Int) -> Bool {
