@@ -18,13 +18,17 @@ pub type Command =
   | timetable
   | cancel(Size)
   | cancel_all
+  | rewind
 
 // Whether it only asks how things stand.
 pub fn Command.is_poll(self) -> Bool { self is :status | :timetable }
 
+const plant_commands = "status, demand, power, replace, advance, reset"
+const timetable_commands = "at, after, daily, timetable, cancel and rewind"
+
 pub table Refusal | message: Str {
   missing_id      | "an id is missing after the #"
-  unknown_command | "the commands are status, demand, power, replace, advance, reset, at, after, daily, timetable and cancel"
+  unknown_command | "the commands are {plant_commands}, {timetable_commands}"
   bad_status      | "status takes nothing after it"
   bad_demand      | "demand takes a whole number of litres a minute, from 0 to {max_flow}"
   bad_power       | "power takes on or off"
@@ -36,6 +40,7 @@ pub table Refusal | message: Str {
   bad_change      | "the change to book is demand 0 to {max_flow}, power on or off, or replace a or b"
   bad_timetable   | "timetable takes nothing after it"
   bad_cancel      | "cancel takes a booking's number, or all"
+  bad_rewind      | "rewind takes nothing after it"
   past_time       | "that time is in the past"
   distant_time    | "that time is too distant, at more than {max_days_ahead} days ahead"
   full_timetable  | "the timetable is full, with {max_bookings} bookings"
@@ -84,6 +89,7 @@ spec fn asks_for(words: [Str], order: Command) -> Bool {
     :timetable => words is ["timetable"]
     :cancel(number) => words is ["cancel", digits] and digits.parse_size_clamped() == number
     :cancel_all => words is ["cancel", "all"]
+    :rewind => words is ["rewind"]
   }
 }
 
@@ -137,6 +143,8 @@ fn parse(words: [Str]) -> Command fails Refusal {
     ["cancel", "all"] => :cancel_all
     ["cancel", digits] if digits.parse_size_clamped() is some(number) => :cancel(number)
     ["cancel", ..] => fail :bad_cancel
+    ["rewind"] => :rewind
+    ["rewind", ..] => fail :bad_rewind
     else => fail :unknown_command
   }
 }

@@ -637,3 +637,119 @@ test "a late copy of a cancel doesn't remove a newer booking" {
     expect send(request) == first and listed().size == 1
   })
 }
+
+const bad_day: List<Text> = [
+  "daily 7:00 demand 450",
+  "daily 22:00 demand 150",
+  "at 9:00 power off",
+  "at 15:00 power on",
+]
+
+test "a rewind plays the same day again" {
+  with_server(() => {
+    fresh = ask("reset")
+    for request in bad_day { _ = book(request) }
+    first = ask("advance 86400")
+    expect first.wards.demand_lpm == 150 and first.compressor.state == :filling
+    expect (first.reserve.a.litres, first.reserve.b.litres) == (12_000, 85_007)
+    expect first.total_litres.delivered == 507_000
+
+    later = ask("advance 259200")
+    expect (later.reserve.a.litres, later.reserve.b.litres) == (120_000, 120_000)
+    expect later.alarms == [] and later.total_litres.delivered == 1_965_000
+
+    expect ask("rewind") == fresh
+    expect ask("advance 86400") == first
+  })
+}
+
+test "a rewind keeps the timetable and its numbers, and a reset doesn't" {
+  with_server(() => {
+    first = refusal("#c cancel 1")
+    expect book("at 100 power off") == 1
+    expect refusal("#c cancel 1") == first and listed().size == 1
+    reply = json.decode<Reply>(send("daily 0:00 demand 400"))
+    expect reply.booked == 2 and reply.status?.wards.demand_lpm == 400
+
+    for request in ["cancel 1", "demand 250"] { _ = ask(request) }
+    seen = ask("advance 200")
+    expect seen.has_power and seen.wards.demand_lpm == 250
+
+    rewound = ask("rewind")
+    expect (rewound.seconds, rewound.wards.demand_lpm) == (0, 400)
+    expect listed()
+      == [ListedBooking { number: 2, change: "demand 400", at: 0, is_daily: true, next: 86_400 }]
+
+    expect ask("cancel all").wards.demand_lpm == 400
+    expect send("timetable") == `{"timetable":[]}` + "\n"
+    expect book("at 5 power off") == 3
+    _ = ask("reset")
+    expect listed().is_empty() and book("at 5 power off") == 1
+  })
+}
+
+test "a late copy of a rewind doesn't start the day again" {
+  with_server(() => {
+    for request in ["#1 rewind", "advance 5", "#1 rewind"] { _ = ask(request) }
+    expect ask("status").seconds == 5
+  })
+}
+
+test "a bad request about the timetable says what's wrong, and uses no number" {
+  with_server(() => {
+    before = ask("status")
+    for (request, reason) in [
+      ("at 1:60 power off", "a time is"),
+      ("at 1:5 power off", "a time is"),
+      ("at -1 power off", "a time is"),
+      ("at 31536001 power off", "too distant"),
+      ("after 8760:01 power off", "too distant"),
+      ("daily 24:00 power off", "under 24:00"),
+      ("daily 86400 power off", "under 24:00"),
+      ("at 5", "the change"),
+      ("at 5 demand 10001", "the change"),
+      ("at 5 reset", "the change"),
+      ("at 5 advance 1", "the change"),
+      ("at 5 at 6 power off", "the change"),
+      ("cancel", "cancel takes"),
+      ("cancel 0", "number is unknown"),
+      ("rewind 5", "rewind takes"),
+      ("timetable 1", "timetable takes"),
+    ] {
+      expect refusal(request).contains(reason)
+    }
+
+    expect ask("status") == before and listed().is_empty()
+    expect (book("at 8760:00 power off"), book("daily 23:59 power on")) == (1, 2)
+  })
+}
+
+test "a day that's played through a stall is the same as one that's advanced" {
+  with_server(() => {
+    process = scenarios.start_command("--port 8091 --speed 20000")
+    udp_connect_to("bob", 8091)
+    wait(100ms)
+    for request in bad_day { expect book(request) == book(request, caller: "bob") }
+    _ = ask("rewind", caller: "bob")
+    process.signal(:stop)
+    wait(3s)
+    process.signal(:cont)
+    seen = ask("status", caller: "bob")
+    expect seen.seconds >= 60_000 and ask("advance {seen.seconds}") == seen
+  })
+}
+
+test "a cancel that comes after a stall doesn't stop a change that fell due in it" {
+  with_server(() => {
+    process = scenarios.start_command("--port 8091 --speed 86400")
+    udp_connect_to("ann", 8091)
+    wait(100ms)
+
+    // A stall is made up a week at a time, and this is in the second week.
+    _ = book("at 240:00 demand 0")
+    process.signal(:stop)
+    wait(15s)
+    process.signal(:cont)
+    expect ask("cancel 1").total_litres.delivered == 240 * 60 * 200
+  })
+}

@@ -47,6 +47,8 @@ pub spec fn has_obeyed(order: Command, was: Simulation, now: Simulation) -> Bool
     :cancel_all => now.plant == was.plant
       and now.timetable.bookings.is_empty()
       and now.timetable.last_number == was.timetable.last_number
+    :rewind => now.timetable == was.timetable
+      and now.plant == with_due_sent(Plant.new(), was.timetable.bookings)
   }
 }
 
@@ -68,6 +70,7 @@ pub fn Simulation.obey(edit self, order: Command) -> Int? fails Refusal {
     :book(when, wanted) => return @timetable.book(edit @plant, when, wanted)
     :cancel(number) => @timetable.cancel(number)
     :cancel_all => @timetable.cancel_all()
+    :rewind => @plant = @timetable.starting_plant()
   }
 
   none
@@ -84,6 +87,7 @@ fn Simulation.would_make(self, order: Command, is_such: fn(Change) -> Bool) -> B
         and booking.next_after(now) is some(next)
         and next - now <= seconds
     )
+    :rewind => @timetable.bookings.any(booking => is_such(booking.change) and booking.at == 0)
     :book(when, wanted) => is_such(wanted) and match when {
       :at(time) => time == now
       :after(delay) => delay == 0
@@ -97,8 +101,8 @@ fn Simulation.would_exceed(self, order: Command, limit: Flow) -> Bool {
 }
 
 // The wards don't go short within the hours that a status reports, whatever callers do next, unless
-// they raise the demand above what it was or reset the plant. A booked rise counts once it's made.
-// This is here only to be proved.
+// they raise the demand above what it was or reset or rewind the plant. A booked rise counts once
+// it's made. This is here only to be proved.
 pub fn keeps_promised_hours(from: Simulation, orders: [Command]) -> Bool {
   claim result
 
@@ -109,7 +113,7 @@ pub fn keeps_promised_hours(from: Simulation, orders: [Command]) -> Bool {
     invariant now.plant.demand <= start.demand and now.plant.seconds >= start.seconds
     invariant spends_reserve_on_demand(now.plant.seconds - start.seconds, start, now.plant)
 
-    if order == :reset or now.would_exceed(order, start.demand) { break }
+    if (order is :reset | :rewind) or now.would_exceed(order, start.demand) { break }
     _ = now.obey(order) catch _ { continue }
   }
 

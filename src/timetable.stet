@@ -101,9 +101,18 @@ pub fn Timetable.cancel(edit self, number: Int) fails Refusal {
 pub fn Timetable.cancel_all(edit self) { @bookings.clear() }
 
 fn Timetable.make_due(self, edit plant: Plant) {
+  claim plant == with_due_sent(old plant, @bookings)
+
   for booking in @bookings {
     if booking.is_due(plant.seconds) { booking.change.make(edit plant) }
   }
+}
+
+// Returns the plant at time 0, with that second's changes made.
+pub fn Timetable.starting_plant(self) -> Plant {
+  var plant = Plant.new()
+  @make_due(edit plant)
+  plant
 }
 
 // Runs the plant, and makes each booked change as the clock reaches its time.
