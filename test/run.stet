@@ -1,4 +1,5 @@
-// Tries the built server over real sockets: the longest advance, many callers and the top speed.
+// Tries the built server over real sockets: the longest advance, a full timetable, many callers,
+// the top speed and a stall.
 // It runs with the program's path in PROGRAM and a free port in PORT.
 import exec
 import json
@@ -13,22 +14,26 @@ fn connect(port: net.Port) -> net.Socket {
   socket
 }
 
-// Returns the simulated time in the reply.
-fn ask(socket: net.Socket, request: Str) -> Int {
+fn send(socket: net.Socket, request: Str) -> List<u8> {
   :sent = Udp.write(socket, request) else panic("couldn't send {request}")
   var reply = List<u8>()
-  :ok(_, _) = tasks.limit_waits(20s, () => Udp.receive(socket, edit reply, 4096))
+  :ok(_, _) = tasks.limit_waits(20s, () => Udp.receive(socket, edit reply, 65_536))
     else panic("no reply to {request}")
-  json.parse(reply).at("status").at("seconds").int()
+  reply
 }
 
-fn with_server<E>(port: net.Port, speed: Int, work: fn() fails E) {
+fn seconds_in(reply: [u8]) -> Int { json.parse(reply).at("status").at("seconds").int() }
+
+// Returns the simulated time in the reply.
+fn ask(socket: net.Socket, request: Str) -> Int { seconds_in(send(socket, request)) }
+
+fn with_server<E>(port: net.Port, speed: Int, work: fn(exec.Child) fails E) {
   program = Env.get("PROGRAM") else panic("PROGRAM isn't set")
   command = exec.any_program(program, ["--port", "{port.number()}", "--speed", "{speed}"])
   :started(server) = exec.start(command, exec.Start { output: :pipe, error: :inherit })
     else panic("the server didn't start")
   if Exec.stream(server, :output)?.next() is none { panic("the server didn't start") }
-  work()
+  work(server)
   if exec.stop(server, :term, 10s) is not :exited(0) { panic("the server didn't stop cleanly") }
 }
 
@@ -37,6 +42,18 @@ fn check_longest_advance(port: net.Port) {
   for demand in [0, 200, 700, 10_000] {
     for request in ["reset", "demand {demand}"] { _ = ask(socket, request) }
     if ask(socket, "advance {week}") != week { panic("a week didn't pass") }
+  }
+}
+
+// The bookings are the widest to list, and so is the id, since JSON escapes each of its bytes.
+fn check_full_timetable(port: net.Port) {
+  socket = connect(port)
+  _ = ask(socket, "reset")
+  for i in 0..100 { _ = ask(socket, "daily {86_399 - 700 * i} demand 10000") }
+  if ask(socket, "advance {week}") != week { panic("a week didn't pass") }
+  reply = send(socket, "#{"\x01".repeat(501)} timetable")
+  if json.parse(reply).at("timetable").item(99).at("next").int() != week + 17_099 {
+    panic("the last booking wasn't listed")
   }
 }
 
@@ -69,13 +86,49 @@ fn check_top_speed(port: net.Port) {
   if ask(socket, "status") - before < 86_400 * 3 / 2 { panic("the plant fell behind") }
 }
 
+fn book_bad_day(socket: net.Socket) {
+  for request in [
+    "reset",
+    "daily 7:00 demand 450",
+    "daily 22:00 demand 150",
+    "at 9:00 power off",
+    "at 15:00 power on",
+    "rewind",
+  ] {
+    _ = ask(socket, request)
+  }
+}
+
+fn check_stall(port: net.Port) {
+  var stalled = List<u8>()
+  with_server(port, speed: 20_000, server => {
+    socket = connect(port)
+    book_bad_day(socket)
+    if Exec.signal(server, :stop, false) is not :done { panic("the server wasn't suspended") }
+    _ = tasks.sleep(3s)
+    if Exec.signal(server, :cont, false) is not :done { panic("the server wasn't resumed") }
+    stalled = send(socket, "status")
+  })
+
+  seconds = seconds_in(stalled)
+  if seconds < 60_000 { panic("the stall wasn't made up") }
+  with_server(port, speed: 0, _ => {
+    socket = connect(port)
+    book_bad_day(socket)
+    for _ in 0..seconds / week { _ = ask(socket, "advance {week}") }
+    if send(socket, "advance {seconds % week}") != stalled { panic("a stall changed the day") }
+  })
+}
+
 fn main() {
   port = settings.port("PORT") else panic("PORT isn't set")
-  with_server(port, speed: 0, () => {
+  with_server(port, speed: 0, _ => {
     check_longest_advance(port)
+    check_full_timetable(port)
     check_many_callers(port)
     check_memory_of_changes(port)
   })
 
-  with_server(port, speed: 86_400, () => check_top_speed(port))
+  with_server(port, speed: 86_400, _ => check_top_speed(port))
+  check_stall(port)
 }
