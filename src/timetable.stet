@@ -49,8 +49,14 @@ pub fn Booking.next_after(self, now: Time) -> Time? {
   if @at > now { @at } else { none }
 }
 
-fn Timetable.next_after(self, now: Time) -> Time? {
-  @bookings.filter_map(booking => booking.next_after(now)).min()
+// Returns how long the plant can run before a booking is due, up to a limit.
+fn Timetable.quiet_seconds(self, now: Time, at_most: Int) -> Int {
+  var seconds = at_most
+  for booking in @bookings {
+    if booking.next_after(now) is some(next) { seconds = min(seconds, next - now) }
+  }
+
+  seconds
 }
 
 // Returns the booking's `at`, if that's from the present to a year ahead.
@@ -119,13 +125,11 @@ pub fn Timetable.starting_plant(self) -> Plant {
 pub fn Timetable.play(self, edit plant: Plant, seconds: Int) {
   claim plant == played_by_hand(old plant, @bookings, seconds)
 
-  // Looking through the bookings every second would take longer than running the plant.
-  var next = @next_after(plant.seconds)
-  for _ in 0..seconds {
-    plant.advance(1)
-    if next == plant.seconds {
-      @make_due(edit plant)
-      next = @next_after(plant.seconds)
-    }
+  var left = seconds
+  while left > 0 {
+    stretch = @quiet_seconds(plant.seconds, at_most: left)
+    plant.advance(stretch)
+    @make_due(edit plant)
+    left -= stretch
   }
 }
