@@ -520,6 +520,8 @@ test "a time that's too distant is told so, however large it is" {
   time = each("31536001", "8760:01", "9".repeat(30), "9".repeat(17) + ":00", "9".repeat(30) + ":00")
   with_server(() => {
     expect refusal("{verb} {time} power off").contains("too distant")
+    _ = ask("advance 100")
+    expect refusal("after {time} power off").contains("too distant")
   })
 }
 

@@ -5,6 +5,7 @@ import ./gas { Flow }
 import ./plant { Plant, spends_reserve_on_demand }
 import ./status { Status }
 import ./timetable { Timetable }
+import ./timetable_lemmas { keeps_beds_clean, keeps_reserve, sends_only_what_is_due }
 import ./timetable_rules {
   booking_refusal, played_by_hand, was_booked, was_canceled, with_due_sent,
 }
@@ -12,6 +13,9 @@ import ./timetable_rules {
 pub data Simulation { plant: Plant, timetable: Timetable }
 
 pub fn Simulation.new() -> Simulation {
+  claim result.plant == Plant.new()
+  claim result.timetable.bookings.is_empty() and result.timetable.last_number == 0
+
   Simulation { plant: Plant.new(), timetable: Timetable.new() }
 }
 
@@ -114,11 +118,37 @@ pub fn keeps_promised_hours(from: Simulation, orders: [Command]) -> Bool {
     invariant spends_reserve_on_demand(now.plant.seconds - start.seconds, start, now.plant)
 
     if (order is :reset | :rewind) or now.would_exceed(order, start.demand) { break }
+    proof if order is :advance(seconds) {
+      keeps_reserve(now.plant, now.timetable.bookings, seconds, start.demand)
+    }
+
     _ = now.obey(order) catch _ { continue }
   }
 
   has_expired = i128(now.plant.seconds) - start.seconds > i128(hours.units) * 36
   has_expired or now.plant.meters.unmet == start.meters.unmet
+}
+
+fn Simulation.would_cut_power(self, order: Command) -> Bool {
+  order is :advance(_) and @would_make(order, change => change == :power(false))
+}
+
+proof fn keeps_up_through(order: Command, was: Simulation, now: Simulation) {
+  require was.plant.demand <= 630 and was.plant.is_keeping_up()
+  require Plant.new() returns _
+  require order != :reset and has_obeyed(order, was, now) and not was.would_exceed(order, 630)
+  claim now.plant.demand <= 630 and now.plant.is_keeping_up()
+  claim if was.plant.has_power and was.plant.route == :tank and not was.would_cut_power(order) {
+    now.plant.route == :tank and now.plant.meters.vented.total <= was.plant.meters.vented.total
+  }
+
+  bookings = now.timetable.bookings
+  match order {
+    :advance(seconds) => keeps_beds_clean(was.plant, bookings, seconds)
+    :book(_, _) => sends_only_what_is_due(was.plant, bookings[was.timetable.bookings.size..], 630)
+    :rewind => sends_only_what_is_due(Plant.new(), bookings, 630)
+    else => {}
+  }
 }
 
 // Until the demand goes over 630 L/min, nothing but a power cut opens the vent, whatever else
@@ -132,13 +162,13 @@ pub fn keeps_vent_closed(orders: [Command]) -> Bool {
     invariant now.plant.demand <= 630 and now.plant.is_keeping_up()
 
     if now.would_exceed(order, 630) { break }
-    was_supplying = now.plant.has_power and now.plant.route == :tank
-    has_booked_cut =
-      order is :advance(_) and now.would_make(order, change => change == :power(false))
-    vented = now.plant.meters.vented.total
+    was = copy now
     _ = now.obey(order) catch _ { continue }
-    has_vented = now.plant.route == :vent or now.plant.meters.vented.total > vented
-    if was_supplying and not has_booked_cut and has_vented { return false }
+    proof if order != :reset { keeps_up_through(order, was, now) }
+    was_supplying = was.plant.has_power and was.plant.route == :tank
+    has_vented =
+      now.plant.route == :vent or now.plant.meters.vented.total > was.plant.meters.vented.total
+    if was_supplying and has_vented and not was.would_cut_power(order) { return false }
   }
 
   true

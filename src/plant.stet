@@ -12,7 +12,7 @@ import ./reserve { Reserve, Side, keeps_flag }
 const warm_up_seconds = 3600
 
 // Simulated seconds since the start, which was at midnight.
-pub type Time = Int where it >= 0
+pub type Time = Size
 
 // What happened in one second.
 pub data Flows {
@@ -272,7 +272,21 @@ pub spec fn spends_reserve_on_demand(seconds: Int, was: Plant, now: Plant) -> Bo
   now.reserve.total() >= left and (left < 0 or now.meters.unmet == was.meters.unmet)
 }
 
+// Only claims use this. To a proof, it's none if a total overflows.
+pub fn Plant.after_second(self) -> Plant? {
+  var later = copy self
+  later.step()
+  later
+}
+
+pub spec fn after_seconds(plant: Plant, seconds: Int) -> Plant? {
+  claim if result is some(later) { later.seconds == plant.seconds + max(seconds, 0) }
+
+  if seconds <= 0 { plant } else { (try after_seconds(plant, seconds - 1)).after_second() }
+}
+
 pub fn Plant.advance(edit self, seconds: Int) {
+  claim self == after_seconds(old self, seconds)
   claim has_run_for(max(seconds, 0), old self, self)
   claim if seconds <= 0 { self == old self }
   claim spends_reserve_on_demand(max(seconds, 0), old self, self)
@@ -280,6 +294,7 @@ pub fn Plant.advance(edit self, seconds: Int) {
 
   for done in 0..seconds {
     invariant spends_reserve_on_demand(done, old self, self)
+    invariant self == after_seconds(old self, done)
 
     @step()
   }

@@ -5,6 +5,7 @@
 import ./change { Change }
 import ./command { Refusal }
 import ./plant { Plant, Time }
+import ./timetable_lemmas { misses, plays_in_pieces, plays_quietly }
 import ./timetable_rules {
   booking_refusal, falls_on, is_next, played_by_hand, was_booked, was_canceled, with_due_sent,
 }
@@ -18,8 +19,8 @@ pub type TimeOfDay = Int where 0 <= it < day
 // A booking's time, as the caller gave it.
 pub type When = at(Size) | after(Size) | daily(TimeOfDay)
 
-pub data Booking { number: Int, change: Change, at: Time, is_daily: Bool }
-  where not is_daily or at < day
+pub data Booking { number: Int, change: Change, at: Int, is_daily: Bool }
+  where at >= 0 and (not is_daily or at < day)
 
 pub type Timetable { pub readonly bookings: List<Booking> = [], pub readonly last_number: Int = 0 }
   claim @bookings.size <= 100
@@ -32,27 +33,32 @@ pub type Timetable { pub readonly bookings: List<Booking> = [], pub readonly las
 
 pub fn Timetable.new() -> Timetable { Timetable {} }
 
-fn later_by(now: Time, seconds: Size) -> Time {
-  now.checked_add(seconds) else panic("the clock lasts for millions of simulated years")
-}
-
 fn Booking.is_due(self, now: Time) -> Bool {
   claim result == falls_on(self, now)
 
   @at == if @is_daily { now % day } else { now }
 }
 
-pub fn Booking.next_after(self, now: Time) -> Time? {
+pub fn Booking.next_after(self, now: Time) -> Int? {
   claim is_next(result, self, now)
+  claim every second: Int {
+    if now < second and not (result is some(next) and next <= second) { not falls_on(self, second) }
+  }
 
-  if @is_daily { return later_by(now, day - (now - @at).floor_mod(day)) }
+  if @is_daily { return now + day - (now - @at).floor_mod(day) }
   if @at > now { @at } else { none }
 }
 
 // Returns how long the plant can run before a booking is due, up to a limit.
 fn Timetable.quiet_seconds(self, now: Time, at_most: Int) -> Int {
+  claim min(1, at_most) <= result <= at_most
+  claim every booking in @bookings { misses(booking, now, now + result - 1) }
+
   var seconds = at_most
-  for booking in @bookings {
+  for done, booking in @bookings {
+    invariant min(1, at_most) <= seconds <= at_most
+    invariant every earlier in @bookings[..done] { misses(earlier, now, now + seconds - 1) }
+
     if booking.next_after(now) is some(next) { seconds = min(seconds, next - now) }
   }
 
@@ -60,10 +66,10 @@ fn Timetable.quiet_seconds(self, now: Time, at_most: Int) -> Int {
 }
 
 // Returns the booking's `at`, if that's from the present to a year ahead.
-fn When.booked_time(self, now: Time) -> Time fails Refusal {
-  time = match self {
+fn When.booked_time(self, now: Time) -> Int fails Refusal {
+  time: Int = match self {
     :at(time) => time
-    :after(delay) => later_by(now, delay)
+    :after(delay) => now + delay
     :daily(time) => return time
   }
 
@@ -109,7 +115,10 @@ pub fn Timetable.cancel_all(edit self) { @bookings.clear() }
 fn Timetable.make_due(self, edit plant: Plant) {
   claim plant == with_due_sent(old plant, @bookings)
 
-  for booking in @bookings {
+  for done, booking in @bookings {
+    invariant plant == with_due_sent(old plant, @bookings[..done])
+      and plant.seconds == old plant.seconds
+
     if booking.is_due(plant.seconds) { booking.change.make(edit plant) }
   }
 }
@@ -124,10 +133,17 @@ pub fn Timetable.starting_plant(self) -> Plant {
 // Runs the plant, and makes each booked change as the clock reaches its time.
 pub fn Timetable.play(self, edit plant: Plant, seconds: Int) {
   claim plant == played_by_hand(old plant, @bookings, seconds)
+  claim plant.seconds == old plant.seconds + max(seconds, 0)
 
   var left = seconds
   while left > 0 {
+    invariant left <= seconds and (left >= 0 or left == seconds)
+    invariant plant.seconds == old plant.seconds + seconds - left
+    invariant plant == played_by_hand(old plant, @bookings, seconds - left)
+
     stretch = @quiet_seconds(plant.seconds, at_most: left)
+    proof plays_quietly(plant, @bookings, stretch)
+    proof plays_in_pieces(old plant, @bookings, seconds - left, stretch)
     plant.advance(stretch)
     @make_due(edit plant)
     left -= stretch

@@ -13,18 +13,11 @@ pub spec fn falls_on(booking: Booking, second: Int) -> Bool {
   if booking.is_daily { second % 86_400 == booking.at } else { second == booking.at }
 }
 
-// These two are what a caller could do with no timetable: send a change, and `advance 1`.
+// The plant once this change has been sent by hand.
 pub fn after_change(plant: Plant, change: Change) -> Plant {
   var changed = copy plant
   change.make(edit changed)
   changed
-}
-
-// To a proof, this is none if a total overflows.
-pub fn after_second(plant: Plant) -> Plant? {
-  var later = copy plant
-  later.advance(1)
-  later
 }
 
 // The plant once each change that falls on its present second has been sent by hand, in order.
@@ -38,7 +31,7 @@ pub spec fn with_due_sent(plant: Plant, bookings: [Booking]) -> Plant {
 pub spec fn played_by_hand(plant: Plant, bookings: [Booking], seconds: Int) -> Plant? {
   if seconds <= 0 { return plant }
   before = try played_by_hand(plant, bookings, seconds - 1)
-  with_due_sent(try after_second(before), bookings)
+  with_due_sent(try before.after_second(), bookings)
 }
 
 spec fn booked_time(when: When, now: Int) -> Int {
