@@ -159,6 +159,7 @@ pub fn keeps_vent_closed(orders: [Command]) -> Bool {
 
   var now = Simulation.new()
   for order in orders {
+    // The prover finds this by itself, but it's why the rule holds.
     invariant now.plant.demand <= 630 and now.plant.is_keeping_up()
 
     if now.would_exceed(order, 630) { break }

@@ -55,10 +55,7 @@ fn Timetable.quiet_seconds(self, now: Time, at_most: Int) -> Int {
   claim every booking in @bookings { misses(booking, now, now + result - 1) }
 
   var seconds = at_most
-  for done, booking in @bookings {
-    invariant min(1, at_most) <= seconds <= at_most
-    invariant every earlier in @bookings[..done] { misses(earlier, now, now + seconds - 1) }
-
+  for booking in @bookings {
     if booking.next_after(now) is some(next) { seconds = min(seconds, next - now) }
   }
 
@@ -115,10 +112,7 @@ pub fn Timetable.cancel_all(edit self) { @bookings.clear() }
 fn Timetable.make_due(self, edit plant: Plant) {
   claim plant == with_due_sent(old plant, @bookings)
 
-  for done, booking in @bookings {
-    invariant plant == with_due_sent(old plant, @bookings[..done])
-      and plant.seconds == old plant.seconds
-
+  for booking in @bookings {
     if booking.is_due(plant.seconds) { booking.change.make(edit plant) }
   }
 }
@@ -137,7 +131,6 @@ pub fn Timetable.play(self, edit plant: Plant, seconds: Int) {
 
   var left = seconds
   while left > 0 {
-    invariant left <= seconds and (left >= 0 or left == seconds)
     invariant plant.seconds == old plant.seconds + seconds - left
     invariant plant == played_by_hand(old plant, @bookings, seconds - left)
 
