@@ -3,7 +3,7 @@
 A simulated oxygen plant, for testing a dashboard against bad days. Two filter beds take turns
 separating oxygen from air, and a tank feeds the wards. Two banks of cylinders back it up, and a
 compressor refills them in quiet hours. Callers poll it over UDP while they change the wards' demand
-and cut the power.
+and cut the power, by hand or on a timetable.
 
 ## Running it
 Build it with `stet build`, and start it:
@@ -17,7 +17,7 @@ It prints `ready` once it's listening on 127.0.0.1, and stops on SIGTERM or Ctrl
 Then have a bad day, from another bash shell:
 
     exec 3<>/dev/udp/127.0.0.1/9400
-    ask() { echo "$*" >&3; dd bs=4096 count=1 status=none <&3; }
+    ask() { echo "$*" >&3; dd bs=65536 count=1 status=none <&3; }
     ask power off
     ask advance 43200    # 12 hours on, bank a is flagged empty and 8.69 hours are left
     ask power on
@@ -25,6 +25,18 @@ Then have a bad day, from another bash shell:
     ask advance 3600     # the compressor is refilling bank a
     ask demand 750
     ask advance 90       # filling has stopped, and the surge has opened the vent
+
+Or book a day ahead, list it, and play it twice:
+
+    ask reset
+    ask daily 7:00 demand 450     # the reply has "booked":1 beside the status
+    ask daily 22:00 demand 150
+    ask at 9:00 power off
+    ask at 15:00 power on
+    ask timetable                 # four bookings, next due at 25200, 79200, 32400 and 54000
+    ask advance 86400             # bank a is being refilled, and holds 12000 litres
+    ask rewind                    # it's time 0 again, with the same bookings
+    ask advance 86400             # the status is the same as before
 
 ## Requests
 Send one request in each datagram, as text of at most 512 bytes.
@@ -36,10 +48,17 @@ Send one request in each datagram, as text of at most 512 bytes.
 | `power on`, `power off` | Restores or cuts the power to the generator and the compressor |
 | `replace a`, `replace b` | Swaps that bank for a full one |
 | `advance N` | Moves time on by N seconds, up to a week (604800) |
-| `reset` | Goes back to the start: time 0, a demand of 200, and everything full |
+| `reset` | Goes back to the start: time 0, a demand of 200, everything full and nothing booked |
+| `at TIME CHANGE` | Books a change once, for when `seconds` is TIME, from the present to 365 days ahead |
+| `after TIME CHANGE` | The same, with TIME added to the present |
+| `daily TIME CHANGE` | Books a change for that time of every day from the present on. TIME is under `24:00` |
+| `timetable` | Lists the bookings, and changes nothing |
+| `cancel N`, `cancel all` | Removes that booking, or all of them, and undoes nothing |
+| `rewind` | Puts the plant back as `reset` does, but keeps the timetable and its numbers |
 
-The reply is a line of JSON, either `{"status":{…}}` or `{"error":"why"}`. A datagram gets no reply
-if it's too long, isn't UTF-8, or doesn't begin with a letter or `#`.
+The reply is a line of JSON: `{"status":{…}}`, `{"timetable":[…]}` or `{"error":"why"}`. A refused
+request changes nothing. A datagram gets no reply if it's too long, isn't UTF-8, or doesn't begin
+with a letter or `#`.
 
 Datagrams can be lost or duplicated, so a request may begin with an id of your choice, as in
 `#17 advance 60`, and its reply then has `"id":"17"`. If the same change comes again with the same id
@@ -47,6 +66,28 @@ from the same address and port, it gets the first reply and isn't made twice. Th
 change for a real minute, or until 10,000 newer ones have come. A new socket may be given the port
 of one that just closed, so don't start each one's ids from 1. An id can't be empty, so a request
 such as `# power off` gets an error with no `id`, and changes nothing.
+
+Bookings, `cancel` and `rewind` count as changes here, and a repeat gets the first reply even if
+that was a refusal. `status` and `timetable` are always answered afresh.
+
+## The timetable
+CHANGE is `demand N`, `power on`, `power off`, `replace a` or `replace b`. TIME is whole seconds, or
+hours and two digits of minutes, as in `7:05` or `36:00`. Time 0 is midnight.
+
+- A booking's reply is `{"status":{…},"booked":N}`. Numbers count up from 1, a refusal uses none,
+  and none is used again until a `reset`.
+- A change is made as the clock reaches its time, so the status at that second shows the new
+  setting, and the flows show it a second later. One that's booked for the present is made at once.
+  Those due in the same second are made in order of number.
+- The timetable holds 100 bookings. One that has been made stays on it until it's cancelled.
+- After a `rewind` every booking is due again, and those for time 0 are made at once.
+- The status doesn't show what's booked, and `reserve.hours` takes no account of it.
+
+A listing is in order of number. `at` is the booked time in seconds, which for a daily booking is
+the time of day, and `next` is when it will next be made, or null. A full listing is one datagram of
+about 8 KB, so leave room for it.
+
+    {"timetable":[{"number":1,"change":"power off","at":3600,"is_daily":false,"next":3600}]}
 
 ## The status
 Pressures are in kPa above the atmosphere, flows (`_lpm`) in litres a minute, and every figure is
@@ -87,14 +128,14 @@ second, so they show a change once a second has passed.
 | over 600 | the demand, up to 800 |
 
 ## What's proved, and what's tested
-**The plant.** These are proved for every simulated second, whatever callers have done:
+**The plant.** These are proved for every simulated second, whatever callers have done or booked:
 - Gas below 90% is all vented. None goes into the tank or the cylinders, or to the wards. The vent
   also opens in a power cut, and closes just when the generator is running at 92%.
 - While it supplies, the generator makes what the table says, or what the tank has room for. With
   the demand under 600 L/min and the tank under 699 kPa, each whole second of that leaves more gas
   in the tank.
-- If the demand hasn't been over 630 L/min since the start or a `reset`, nothing but a power cut
-  opens the vent. So once it has closed after a cut, it stays closed.
+- If the demand hasn't been over 630 L/min since the start, a `reset` or a `rewind`, nothing but a
+  power cut opens the vent. So once it has closed after a cut, it stays closed.
 - Cylinders are filled only while the tank meets the wards' whole demand, and has enough left to
   go on meeting it for twenty minutes with no power. They are filled whenever they have room and
   the compressor has what it needs.
@@ -106,20 +147,35 @@ second, so they show a change once a second has passed.
   The cylinders lose only what the wards get from them, and each total adds up its flow.
 - The beds swap after no less than 30 seconds of running, and no more than 60.
 
+**The timetable.** These are proved for any bookings:
+- An `advance`, or time that passes by itself, leaves the plant just as if it had been run a second
+  at a time, with each booked change sent by hand at its second, in order of number. So it doesn't
+  matter how the time is cut into advances or stalls.
+- A booking adds just itself to the timetable, under the next number, and is made at once just if
+  it's due. It's refused just when its time is past or too distant, or the timetable is full.
+- `cancel` removes just what it names, and leaves the plant alone. An unknown number is refused.
+- `rewind` keeps the timetable, and gives the plant that the server began with, with the changes for
+  time 0 made. So the same timetable, left alone, gives the same day.
+- Changes that are sent by hand leave the timetable alone, and `reset` empties it.
+
 **The replies.** These are proved from a request's words to the JSON that's handed to the socket:
 - A command is never taken for another, or refused if it's well formed and in range. `demand`,
   `power` and `replace` change just what they name, `advance` runs for just that long, and `reset`
-  gives the plant that the server began with. `status` and a refused request leave the plant alone.
+  gives the plant that the server began with. `status`, `timetable` and a refused request leave the
+  plant and the timetable alone.
 - A request whose first word is just `#` gets the error for a missing id, with no `id`, and isn't
   remembered.
 - Every field of the status is right for the plant as the request left it, and is rounded down. The
   hours go by the present demand, and ward pressure by the share of last second's that was met.
+- A booking's reply has its number. A listing has every booking in order of number, each with the
+  right `at`, `is_daily` and `next`.
 - Each alarm is listed just when the figures beside it call for it, so `low_tank_pressure` is there
   just when the tank reads under 500 kPa.
 - No status shows under 90% at the wards, in the tank, in a bank or from a generator that's
   `supplying`. None shows an unflagged bank at 0 litres, or filling while ward pressure is low.
 - The wards don't go short within the `hours` that are reported, whatever callers do next, unless
-  they raise the demand above what it was or reset the plant.
+  they raise the demand above what it was, by hand or by a booking that falls due, or reset or
+  rewind the plant.
 - A change with an id is remembered with its reply. A repeat that's still remembered leaves the
   plant alone and gets that reply, so its figures and its hours are from the time of the first one.
 - No request is answered while a whole simulated second is still due, even after a stall, and
@@ -131,13 +187,14 @@ total overflows after millions of simulated years. The totals are checked for th
 
 **The rest is only tested:**
 - In the model: that purity falls with demand, a mixture's exact purity, each turn's length, that
-  the generator recovers and a refill finishes, the reason that an idle compressor gives, what the
-  tank and the banks hold at the start, and that a long advance equals its single seconds.
+  the generator recovers and a refill finishes, the reason that an idle compressor gives, and what
+  the tank and the banks hold at the start.
 - After a surge: that the vent stays closed after a later cut, if the demand has by then been steady
   at 630 L/min or less for a minute.
 - In a request: which datagrams are ignored, splitting one into an id and words, and where the
-  ranges end.
-- In a reply: how the JSON's names and nulls are written, and the order of the alarms.
+  ranges of `demand` and `advance` end.
+- In a reply: how the JSON's names and nulls are written, the order of the alarms, how a listing
+  words each change, and which error a badly written request gets.
 - In the server: that each datagram is passed on and its reply is in fact sent, that the time due
   follows `--speed` and the real clock, how long a change is remembered, and the exit codes.
 
@@ -145,7 +202,11 @@ The model is meant to be plausible, and isn't calibrated to a real plant.
 
 ## The code
 In src/, plant.stet runs each second, using generator.stet, reserve.stet, gas.stet and the decisions
-in controller.stet. command.stet reads a request, orders.stet applies it to the plant, and status.stet
-builds the status, which status_rules.stet describes for the proofs. server.stet joins those up and
-spots repeats. main.stet has the socket and the clock. generator_bounds.stet is only for the proof
-that the vent stays closed.
+in controller.stet. change.stet has the changes that callers make to it, and timetable.stet makes the
+booked ones on time. command.stet reads a request, and orders.stet applies it to the plant and the
+timetable. status.stet builds the status, and listing.stet the list of bookings. server.stet joins
+those up and spots repeats. main.stet has the socket and the clock.
+
+Four files are only for the proofs. status_rules.stet and timetable_rules.stet say what a status and
+a timetable have to do, timetable_lemmas.stet works out what follows for the plant, and
+generator_bounds.stet shows that the vent stays closed.
