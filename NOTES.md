@@ -1,12 +1,15 @@
 # Notes
 
 ## Open questions
-None.
+- Should `duty` be able to choose an empty bank? The ticket says that it puts the named bank on duty,
+  with no exception, but SPEC.md says that the reserve changes banks only when the other holds gas
+  (rule 3). That rule is kept, so `duty` is refused for a standby bank that reads 0 litres.
 
 ## Rules that must always hold
 1. Gas below the purity limit never goes to the wards or into cylinders.
 2. Filling stops before ward pressure is allowed to suffer.
-3. The reserve changes banks only when the other holds gas.
+3. The reserve changes banks only when the other holds gas, whether by itself, by hand or by a
+   booking.
 4. An empty bank stays flagged until it's replaced or refilled.
 5. The wards never go short while a cylinder holds gas.
 6. The reserve lasts at least as many hours as the plant reports, if demand doesn't rise. A booked
@@ -27,20 +30,28 @@ None.
     or made once cancelled.
 14. After each `rewind`, the same timetable left alone gives the same day.
 15. No status shows what's booked.
+16. Choosing a bank moves no gas. Each bank's litres and purity, and the reserve's hours, are the same
+    just after as just before.
+17. The wards see no gap at a changeover.
 
 ## Other rules
 - The purity limit is 90%.
 - Quiet hours go by demand, and not by the time of day.
 - A bank is refilled only when it's full. A flagged bank that's partly filled is still used if the
-  wards need it.
+  wards need it, and `duty` can choose it.
 - A bank is empty when it reads 0 litres, which is under a litre. The wards still get that trace
   before the reserve changes banks. With under 8 litres it reads 0 kPa, but isn't flagged for that.
+- If `duty` leaves such a trace in the standby bank, the wards get it once the chosen bank is used up,
+  and the reserve doesn't change banks for it.
+- A booked `duty` is accepted whatever its bank holds. If the bank is empty when it falls due, it does
+  nothing, as by hand, and nobody is told. It doesn't wait for gas, but a daily one is due again the
+  next day.
 - The generator doesn't hold back in a surge. It follows the demand until its gas is too weak, vents
   and tries again, so it averages about 470 L/min when it's asked for 800.
 - The server listens only on the loopback address.
 - The compressor fills the standby bank first, and then the one on duty.
-- The reserve changes banks only at a moment when the wards need its gas, so an empty bank can stay
-  on duty while the other is replaced or refilled.
+- The reserve changes banks by itself only at a moment when the wards need its gas, so an empty bank
+  can stay on duty while the other is replaced or refilled.
 - A bank can be replaced at any time, even if it's on duty or not empty. Bought gas is 99.5% oxygen.
 - The valves, the reserve and the readings go on working in a power cut.
 - Any power cut of a second or more opens the vent, which closes when the generator is running at 92%.
