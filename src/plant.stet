@@ -51,9 +51,6 @@ pub type Plant {
   claim @last.to_wards.purity >= 90 * percent
   claim if @generator.purity < 90 * percent { @route == :vent }
 
-  // The standby bank never holds just a trace, so the reserve can't change to one that reads empty.
-  claim not (0 < @reserve.standby().amount() < litre)
-
   // The cylinders are never filled at the wards' expense.
   claim if @last.filled > 0 {
     @last.to_wards.amount == @last.demand and @last.from_reserve == 0
@@ -75,6 +72,9 @@ pub fn Plant.set_demand(edit self, demand: Flow) { @demand = demand }
 pub fn Plant.set_power(edit self, has_power: Bool) { @has_power = has_power }
 
 pub fn Plant.replace_bank(edit self, side: Side) { @reserve.replace(side) }
+
+// Returns false if it's refused.
+pub fn Plant.put_on_duty(edit self, side: Side) -> Bool { @reserve.put_on_duty(side) }
 
 // These let other modules' claims say that just one thing has changed.
 pub spec fn Plant.with_demand(self, demand: Flow) -> Plant { Plant { ..self, demand } }
@@ -227,6 +227,11 @@ fn Plant.step(edit self) {
     (old @reserve).bank(@reserve.duty).amount() >= litre
       and @reserve.bank(old @reserve.duty).amount() == 0
       and @last.from_reserve > (old @reserve).bank(old @reserve.duty).amount()
+  }
+
+  // What the wards draw comes from the bank on duty, for as long as that has it to give.
+  claim if @last.from_reserve <= (old @reserve).bank(old @reserve.duty).amount() {
+    @reserve.standby().amount() >= (old @reserve).standby().amount()
   }
 
   // The beds' turns are counted in the plant's own seconds, and stand still with no power.

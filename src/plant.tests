@@ -112,7 +112,7 @@ test "filling runs steadily at the top of the quiet range, and stops the second 
   expect plant.compressor == :wards_busy and plant.last.filled == 0
 }
 
-type Event = demand(Flow) | quiet(u8) | power(Bool) | replace(Side) | wait(Minutes)
+type Event = demand(Flow) | quiet(u8) | power(Bool) | replace(Side) | duty(Side) | wait(Minutes)
 type Minutes = Int where 0 <= it <= 30
 
 // Watches the plant from outside for one second, without trusting what it says about its flows.
@@ -127,13 +127,20 @@ fn Plant.step_and_check(edit self) {
     if after.amount() > before.amount() { expect @ward_kpa() == 400 and @tank_kpa() >= 649 }
   }
 
-  if @reserve.duty != was.reserve.duty { expect was.reserve.bank(@reserve.duty).amount() > 0 }
+  if @reserve.duty != was.reserve.duty { expect was.reserve.bank(@reserve.duty).amount() >= 60 }
   if @tank.gas.amount > was.tank.gas.amount { expect @generator.purity >= 90 * percent }
   if was.route == :tank and @route == :tank and @demand < 600 and was.tank_kpa() < 699 {
     expect @tank.gas.amount > was.tank.gas.amount
   }
 
   if @ward_kpa() < 400 { expect @reserve.total() == 0 and @tank_kpa() == 420 }
+}
+
+fn Plant.choose_and_check(edit self, side: Side) {
+  was = copy self
+  _ = @put_on_duty(side)
+  expect @reserve.a == was.reserve.a and @reserve.b == was.reserve.b
+  expect @reserve.duty == if @reserve.bank(side).amount() >= 60 { side } else { was.reserve.duty }
 }
 
 // A start with little in the banks lets a short run reach changeovers and shortfalls.
@@ -147,6 +154,7 @@ test "the rules hold through any bad day" (minutes_drained: Minutes, events: Lis
       :quiet(flow) => plant.set_demand(flow)
       :power(is_on) => plant.set_power(is_on)
       :replace(side) => plant.replace_bank(side)
+      :duty(side) => plant.choose_and_check(side)
       :wait(minutes) => for _ in 0..60 * minutes { plant.step_and_check() }
     }
   }

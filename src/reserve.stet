@@ -53,13 +53,13 @@ pub type Reserve {
   pub readonly b: Bank = Bank.bought(),
   pub readonly duty: Side = :a,
 }
-  // The reserve changes banks only when the other holds gas.
+  // The reserve changes banks only when the other holds gas, and a trace doesn't count.
   claim every method {
-    if @duty != old @duty { (old self).bank(@duty).amount() > 0 }
+    if @duty != old @duty { (old self).bank(@duty).amount() >= litre }
   }
 
-  // It doesn't change banks until the one on duty is used up.
-  claim every method {
+  // It doesn't change banks by itself until the one on duty is used up.
+  claim every method except [put_on_duty] {
     if @duty != old @duty { @bank(old @duty).amount() == 0 }
   }
 
@@ -90,8 +90,8 @@ pub proof fn readings_are_true(reserve: Reserve) {
   claim reserve.total() + reserve.room() == 240_000 * 60
 }
 
-fn Reserve.draw_from_duty(edit self, wanted: Flow) -> Gas {
-  if @duty == :a { @a.draw(wanted) } else { @b.draw(wanted) }
+fn Reserve.draw_from(edit self, side: Side, wanted: Flow) -> Gas {
+  if side == :a { @a.draw(wanted) } else { @b.draw(wanted) }
 }
 
 // Changes banks partway through the second if it has to, so that the wards see no gap.
@@ -101,16 +101,38 @@ pub fn Reserve.draw(edit self, wanted: Flow) -> Gas {
   claim result.purity >= 90 * percent
 
   // The standby bank is left alone until the wards need more than the one on duty holds.
-  claim if wanted <= (old self).bank(old @duty).amount() { @duty == old @duty }
-  claim if @duty == old @duty { @standby() == (old self).standby() }
+  // Then it takes over, unless it's empty.
+  claim if wanted <= (old self).bank(old @duty).amount() {
+    @duty == old @duty and @standby() == (old self).standby()
+  } else {
+    (@duty != old @duty) == ((old self).standby().amount() >= litre)
+  }
 
-  drawn = @draw_from_duty(wanted)
-  if drawn.amount == wanted or @bank(@duty.other()).amount() == 0 { return drawn }
-  @duty = @duty.other()
-  drawn.mixed_with(@draw_from_duty(wanted - drawn.amount))
+  drawn = @draw_from(@duty, wanted)
+  other = @duty.other()
+  if drawn.amount == wanted or @bank(other).amount() == 0 { return drawn }
+
+  // A bank that was taken off duty with just a trace gives that up without going back on duty.
+  if not @bank(other).cylinders.is_empty() { @duty = other }
+  drawn.mixed_with(@draw_from(other, wanted - drawn.amount))
 }
 
-// The standby bank is filled first, since it's the one that ran out.
+// Whether the bank on this side is on duty, and no gas has moved.
+pub spec fn was_put_on_duty(side: Side, was: Reserve, now: Reserve) -> Bool {
+  now.duty == side and now.a == was.a and now.b == was.b
+}
+
+// Returns false, and changes nothing, if that would mean changing to an empty bank.
+pub fn Reserve.put_on_duty(edit self, side: Side) -> Bool {
+  claim result == (side == old @duty or (old self).bank(side).amount() >= litre)
+  claim if result { was_put_on_duty(side, old self, self) } else { self == old self }
+
+  if side != @duty and @bank(side).cylinders.is_empty() { return false }
+  @duty = side
+  true
+}
+
+// The standby bank is filled first, so that it's ready to take over.
 pub fn Reserve.fill(edit self, gas: Gas) {
   require gas.amount <= @room()
   proved require gas.purity >= 90 * percent

@@ -60,6 +60,41 @@ test "a partly filled bank is used if it's needed, and keeps its flag" {
   expect reserve.duty == :a and reserve.a.is_flagged
 }
 
+test "a chosen bank is drawn on until it's used up, and the other then takes over with no gap" {
+  var reserve = Reserve.new()
+  expect reserve.put_on_duty(:b)
+  reserve.drain(bank_capacity - 30)
+  expect reserve.duty == :b and reserve.a.amount() == bank_capacity
+  expect reserve.draw(100).amount == 100 and reserve.duty == :a
+}
+
+test "a bank can be chosen if it holds a litre, even while it's flagged" {
+  (amount, is_chosen) = each((0, false), (59, false), (60, true))
+  var reserve = Reserve.new()
+  reserve.drain(bank_capacity + 1)
+  reserve.fill(Gas { amount, purity: 93 * percent })
+  was = copy reserve
+  expect reserve.put_on_duty(:a) == is_chosen and (reserve.duty == :a) == is_chosen
+  expect reserve.a.is_flagged and reserve.a == was.a and reserve.b == was.b
+}
+
+test "the bank that's on duty can be named even if it's empty" {
+  var reserve = Reserve.new()
+  reserve.drain(each(0, bank_capacity - 1, bank_capacity, 2 * bank_capacity))
+  was = copy reserve
+  expect reserve.put_on_duty(was.duty) and reserve == was
+}
+
+test "the wards get a trace that's left on standby, and the reserve doesn't change banks for it" {
+  var reserve = Reserve.new()
+  reserve.drain(bank_capacity - 59)
+  expect reserve.put_on_duty(:b)
+  reserve.drain(bank_capacity - 10)
+  expect reserve.a.amount() == 59
+  expect reserve.draw(40).amount == 40 and reserve.duty == :b
+  expect reserve.draw(40).amount == 29 and reserve.duty == :b
+}
+
 test "240,000 litres last 20 hours at 200 a minute" {
   expect Reserve.new().hundredths_of_hours(200) == 2000
   expect Reserve.new().hundredths_of_hours(600) == 666
