@@ -23,8 +23,9 @@ pub type Command =
 // Whether it only asks how things stand.
 pub fn Command.is_poll(self) -> Bool { self is :status | :timetable }
 
-const plant_commands = "status, demand, power, replace, advance, reset"
+const plant_commands = "status, demand, power, replace, duty, advance, reset"
 const timetable_commands = "at, after, daily, timetable, cancel and rewind"
+const bookable_changes = "demand 0 to {max_flow}, power on or off, replace a or b, or duty a or b"
 
 pub table Refusal | message: Str {
   missing_id      | "an id is missing after the #"
@@ -33,14 +34,16 @@ pub table Refusal | message: Str {
   bad_demand      | "demand takes a whole number of litres a minute, from 0 to {max_flow}"
   bad_power       | "power takes on or off"
   bad_replace     | "replace takes a or b"
+  bad_duty        | "duty takes a or b"
   bad_advance     | "advance takes a whole number of seconds, from 0 to {max_advance}"
   bad_reset       | "reset takes nothing after it"
   bad_time        | "a time is whole seconds, or hours and minutes as in 7:05"
   bad_time_of_day | "a daily time is under 24:00"
-  bad_change      | "the change to book is demand 0 to {max_flow}, power on or off, or replace a or b"
+  bad_change      | "the change to book is {bookable_changes}"
   bad_timetable   | "timetable takes nothing after it"
   bad_cancel      | "cancel takes a booking's number, or all"
   bad_rewind      | "rewind takes nothing after it"
+  empty_bank      | "that bank is empty, and the reserve changes only to one that holds gas"
   past_time       | "that time is in the past"
   distant_time    | "that time is too distant, at more than {max_days_ahead} days ahead"
   full_timetable  | "the timetable is full, with {max_bookings} bookings"
@@ -54,6 +57,8 @@ spec fn asks_for_change(words: [Str], wanted: Change) -> Bool {
     :power(false) => words is ["power", "off"]
     :replace(:a) => words is ["replace", "a"]
     :replace(:b) => words is ["replace", "b"]
+    :duty(:a) => words is ["duty", "a"]
+    :duty(:b) => words is ["duty", "b"]
   }
 }
 
@@ -99,6 +104,7 @@ fn parse_change(words: [Str]) -> Change? {
     ["power", "on"] => :power(true)
     ["power", "off"] => :power(false)
     ["replace", name] => :replace(try Side.from_name(name))
+    ["duty", name] => :duty(try Side.from_name(name))
     else => none
   }
 }
@@ -129,6 +135,7 @@ fn parse(words: [Str]) -> Command fails Refusal {
     ["demand", ..] => fail :bad_demand
     ["power", ..] => fail :bad_power
     ["replace", ..] => fail :bad_replace
+    ["duty", ..] => fail :bad_duty
     ["advance", number] if number.parse_digits(10) is some(n) and Advance.of(n) is some(seconds) =>
       :advance(seconds)
     ["advance", ..] => fail :bad_advance

@@ -18,6 +18,12 @@ test "a bank is named a or b" {
   expect parse_line(each("replace", "replace c", "replace a b")) fails :bad_replace
 }
 
+test "duty takes a or b" {
+  expect parse_line("duty a") == :change(:duty(:a))
+  expect parse_line("duty b") == :change(:duty(:b))
+  expect parse_line(each("duty", "duty c", "duty B", "duty a b")) fails :bad_duty
+}
+
 test "an advance is at most a week" {
   expect parse_line("advance 0") == :advance(0)
   expect parse_line("advance 604800") == :advance(604_800)
@@ -71,7 +77,7 @@ test "a daily time is under 24:00" {
   expect parse_line("daily {each("24:00", "86400")} replace a") fails :bad_time_of_day
 }
 
-test "only a demand, the power or a replacement can be booked" {
+test "only a demand, the power, a replacement or the duty bank can be booked" {
   words = each("", "demand 10001", "power", "power on 1", "reset", "advance 1", "at 6 power off")
   expect parse_line("at 5 {words}") fails :bad_change
 }

@@ -22,6 +22,7 @@ fn request_for(change: Change) -> Text {
     :power(true) => "power on"
     :power(false) => "power off"
     :replace(side) => "replace {side.name}"
+    :duty(side) => "duty {side.name}"
   }
 }
 

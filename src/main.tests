@@ -4,7 +4,7 @@ import tasks
 import server/scenarios { checkpoint, send_sigterm, udp_connect_to, wait, write_bytes }
 import ./listing { ListedBooking }
 import ./server { Reply }
-import ./status { Status, Totals }
+import ./status { ReserveStatus, Status, Totals }
 
 with scenarios
 
@@ -753,5 +753,113 @@ test "a cancel that comes after a stall doesn't stop a change that fell due in i
     wait(15s)
     process.signal(:cont)
     expect ask("cancel 1").total_litres.delivered == 240 * 60 * 200
+  })
+}
+
+fn with_b_on_duty(seen: Status) -> Status {
+  Status { ..seen, reserve: ReserveStatus { ..seen.reserve, duty: :b } }
+}
+
+test "a bad day can begin on bank b, and a reset puts bank a back on duty" {
+  with_server(() => {
+    chosen = with_b_on_duty(ask("reset"))
+    expect ask("duty b") == chosen
+    expect ask("duty b") == chosen
+
+    _ = ask("power off")
+    banks = ask("advance 7200").reserve
+    expect (banks.a.litres, banks.b.litres) == (120_000, 104_396)
+    expect ask("reset").reserve.duty == :a
+  })
+}
+
+test "the wards see no gap at a changeover by hand, and the new standby bank is filled first" {
+  with_server(() => {
+    for request in ["demand 1000", "power off"] { _ = ask(request) }
+    before = ask("advance 3600")
+    expect (before.reserve.duty, before.reserve.a.litres) == (:a, 68_396)
+    expect before.reserve.hours == 3.13
+    expect ask("duty b") == with_b_on_duty(before)
+
+    next = ask("advance 1")
+    expect (next.wards.flow_lpm, next.wards.pressure_kpa) == (1000, 400)
+    expect (next.reserve.a.litres, next.reserve.b.litres) == (68_396, 119_983)
+    later = ask("advance 1799")
+    expect later.reserve.b.litres == 90_000 and later.total_litres.unmet == 0
+
+    for request in ["demand 200", "power on"] { _ = ask(request) }
+    filling = ask("advance 7200")
+    expect filling.compressor.state == :filling
+    expect (filling.reserve.a.litres, filling.reserve.b.litres) == (77_791, 89_389)
+    _ = ask("duty a")
+    banks = ask("advance 3600").reserve
+    expect (banks.a.litres, banks.b.litres) == (77_791, 95_389)
+  })
+}
+
+test "the reserve changes over from a chosen bank, and doesn't go back once it's full again" {
+  with_server(() => {
+    for request in ["duty b", "demand 1000", "power off"] { _ = ask(request) }
+    drained = ask("advance 9000").reserve
+    expect drained.b.is_flagged_empty and drained.duty == :a and drained.a.litres == 98_396
+
+    _ = ask("replace b")
+    banks = ask("advance 60").reserve
+    expect (banks.duty, banks.a.litres, banks.b.litres) == (:a, 97_396, 120_000)
+  })
+}
+
+test "a late copy of a choice of bank doesn't undo a newer one" {
+  with_server(() => {
+    first = send("#x duty b")
+    expect first.contains(`"duty":"b"`)
+    _ = ask("duty a")
+    expect send("#x duty b") == first and ask("status").reserve.duty == :a
+  })
+}
+
+test "a bad choice of bank says what duty takes, and changes nothing" {
+  with_server(() => {
+    before = ask("status")
+    for request in ["duty", "duty c", "duty B", "duty a b"] {
+      expect refusal(request) == "duty takes a or b"
+    }
+
+    for request in ["at 5 duty", "after 5 duty c", "daily 6:00 duty b a"] {
+      expect refusal(request).ends_with("replace a or b, or duty a or b")
+    }
+
+    expect refusal("open").contains("replace, duty, advance")
+    expect before.reserve.duty == :a and ask("status") == before
+    expect book("after 5 duty b") == 1
+  })
+}
+
+test "an empty bank isn't put on duty, even by a repeat that comes once it's full" {
+  with_server(() => {
+    for request in ["demand 1000", "power off"] { _ = ask(request) }
+    before = ask("advance {each(9000, 86_400)}")
+    first = refusal("#x duty a")
+    expect first.contains("empty") and ask("status") == before
+    expect ask("duty b") == before
+
+    _ = ask("replace a")
+    expect refusal("#x duty a") == first and ask("status").reserve.duty == :b
+    expect ask("#y duty a").reserve.duty == :a
+  })
+}
+
+test "a bank that's taken off duty with just a trace isn't put back, by hand or by itself" {
+  with_server(() => {
+    // This leaves a sixtieth of a litre in bank b.
+    for request in ["power off", "demand 10000", "advance 1490", "demand 3799", "advance 1"] {
+      _ = ask(request)
+    }
+
+    for request in ["replace a", "duty a", "demand 10000"] { _ = ask(request) }
+    expect refusal("duty b").contains("empty")
+    expect ask("advance 720").total_litres.unmet == 0
+    last = ask("advance 1")
+    expect last.wards.flow_lpm == 1 and last.reserve.duty == :a
   })
 }

@@ -1,5 +1,5 @@
 // What each command does to the plant and its timetable.
-import ./change { Change, was_made }
+import ./change { Change, chooses_empty_bank, was_made }
 import ./command { Command, Refusal }
 import ./gas { Flow }
 import ./plant { Plant, spends_reserve_on_demand }
@@ -30,6 +30,7 @@ pub spec fn has_played_for(seconds: Int, was: Simulation, now: Simulation) -> Bo
 // Why a command that's well formed can't be obeyed at present.
 pub spec fn refusal_of(order: Command, was: Simulation) -> Refusal? {
   match order {
+    :change(wanted) if chooses_empty_bank(wanted, was.plant) => :empty_bank
     :book(when, _) => booking_refusal(when, was.plant.seconds, was.timetable)
     :cancel(number) if not was.timetable.bookings.any(booking => booking.number == number) =>
       :unknown_number

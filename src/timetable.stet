@@ -39,6 +39,13 @@ fn Booking.is_due(self, now: Time) -> Bool {
   @at == if @is_daily { now % day } else { now }
 }
 
+// A change that would be refused by hand does nothing, and there's no caller to tell.
+fn Booking.make_if_due(self, edit plant: Plant) {
+  if @is_due(plant.seconds) {
+    @change.make(edit plant) catch _ {}
+  }
+}
+
 pub fn Booking.next_after(self, now: Time) -> Int? {
   claim is_next(result, self, now)
   claim every second: Int {
@@ -92,7 +99,7 @@ pub fn Timetable.book(edit self, edit plant: Plant, when: When, change: Change) 
   @last_number += 1
   booking = Booking { number: @last_number, change, at, is_daily: when is :daily(_) }
   @bookings.push(booking)
-  if booking.is_due(plant.seconds) { change.make(edit plant) }
+  booking.make_if_due(edit plant)
   booking.number
 }
 
@@ -112,9 +119,7 @@ pub fn Timetable.cancel_all(edit self) { @bookings.clear() }
 fn Timetable.make_due(self, edit plant: Plant) {
   claim plant == with_due_sent(old plant, @bookings)
 
-  for booking in @bookings {
-    if booking.is_due(plant.seconds) { booking.change.make(edit plant) }
-  }
+  for booking in @bookings { booking.make_if_due(edit plant) }
 }
 
 // Returns the plant at time 0, with that second's changes made.

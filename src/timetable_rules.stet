@@ -13,10 +13,10 @@ pub spec fn falls_on(booking: Booking, second: Int) -> Bool {
   if booking.is_daily { second % 86_400 == booking.at } else { second == booking.at }
 }
 
-// The plant once this change has been sent by hand.
+// The plant once this change has been sent by hand, and made or refused.
 pub fn after_change(plant: Plant, change: Change) -> Plant {
   var changed = copy plant
-  change.make(edit changed)
+  change.make(edit changed) catch _ { return plant }
   changed
 }
 
