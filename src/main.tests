@@ -863,3 +863,42 @@ test "a bank that's taken off duty with just a trace isn't put back, by hand or 
     expect last.wards.flow_lpm == 1 and last.reserve.duty == :a
   })
 }
+
+test "the banks are rotated on a timetable" {
+  with_server(() => {
+    requests = ["at 5:00 power off", "at 8:00 power on", "daily 6:00 duty b", "daily 18:00 duty a"]
+    expect requests.map(request => book(request)) == [1, 2, 3, 4]
+    expect ask("advance 21599").reserve.duty == :a
+    morning = ask("advance 1").reserve
+    expect (morning.duty, morning.a.litres, morning.b.litres) == (:b, 116_396, 120_000)
+    expect send("timetable")
+      .contains(`{"number":3,"change":"duty b","at":21600,"is_daily":true,"next":108000}`)
+
+    drawn = ask("advance 7200").reserve
+    expect (drawn.a.litres, drawn.b.litres) == (116_396, 96_000)
+    evening = ask("advance 36000").reserve
+    expect (evening.duty, evening.a.litres, evening.b.litres) == (:a, 120_000, 120_000)
+    expect ask("advance 43200").reserve.duty == :b
+
+    expect ask("rewind").reserve.duty == :a
+    reply = json.decode<Reply>(send("at 0 duty b"))
+    expect reply.booked == 5 and reply.status?.reserve.duty == :b
+    expect ask("rewind").reserve.duty == :b
+  })
+}
+
+test "a booked choice of an empty bank does nothing, and doesn't wait for gas" {
+  with_server(() => {
+    for request in ["demand 1000", "power off", "advance 9000", "demand 0"] { _ = ask(request) }
+    before = ask("status")
+    expect book("after 0 duty a") == 1 and ask("status") == before
+
+    // The delivery comes in the same second, but has a later number.
+    for request in ["daily 3:00 duty a", "at 3:00 replace a"] { _ = book(request) }
+    delivered = ask("advance 1800").reserve
+    expect delivered.duty == :b and delivered.a.litres == 120_000
+    expect listed().map(booking => booking.next) == [none, 97_200, none]
+    expect ask("advance 86399").reserve.duty == :b
+    expect ask("advance 1").reserve.duty == :a
+  })
+}

@@ -49,7 +49,7 @@ test "a poll isn't remembered" {
 
 // Times are few, and close to midnight, so that bookings often share a second.
 type Few = Int where 0 <= it <= 4
-type Act = demand(u8) | power(Bool) | replace(Side)
+type Act = demand(u8) | power(Bool) | replace(Side) | duty(Side)
 
 type Step =
   | by_hand(Act)
@@ -69,6 +69,7 @@ fn Act.words(self) -> Text {
     :demand(size) => "demand {39 * Int(size)}"
     :power(is_on) => if is_on { "power on" } else { "power off" }
     :replace(side) => "replace {side.name}"
+    :duty(side) => "duty {side.name}"
   }
 }
 
@@ -82,6 +83,7 @@ fn send_by_hand(edit plant: Plant, act: Act) {
     :demand(size) => plant.set_demand(39 * Int(size))
     :power(is_on) => plant.set_power(is_on)
     :replace(side) => plant.replace_bank(side)
+    :duty(side) => if plant.reserve.bank(side).amount() >= 60 { expect plant.put_on_duty(side) }
   }
 }
 
