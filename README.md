@@ -47,8 +47,9 @@ Send one request in each datagram, as text of at most 512 bytes.
 | `demand N` | Sets the wards' demand, from 0 to 10000 litres a minute |
 | `power on`, `power off` | Restores or cuts the power to the generator and the compressor |
 | `replace a`, `replace b` | Swaps that bank for a full one |
+| `duty a`, `duty b` | Puts that bank on duty, and the other stands by. It's refused if that would mean changing to a bank at 0 litres |
 | `advance N` | Moves time on by N seconds, up to a week (604800) |
-| `reset` | Goes back to the start: time 0, a demand of 200, everything full and nothing booked |
+| `reset` | Goes back to the start: time 0, a demand of 200, everything full, bank a on duty and nothing booked |
 | `at TIME CHANGE` | Books a change once, for when `seconds` is TIME, from the present to 365 days ahead |
 | `after TIME CHANGE` | The same, with TIME added to the present |
 | `daily TIME CHANGE` | Books a change for that time of every day from the present on. TIME is under `24:00` |
@@ -71,14 +72,15 @@ Bookings, `cancel` and `rewind` count as changes here, and a repeat gets the fir
 that was a refusal. `status` and `timetable` are always answered afresh.
 
 ## The timetable
-CHANGE is `demand N`, `power on`, `power off`, `replace a` or `replace b`. TIME is whole seconds, or
-hours and two digits of minutes, as in `7:05` or `36:00`. Time 0 is midnight.
+CHANGE is `demand N`, `power on`, `power off`, `replace a`, `replace b`, `duty a` or `duty b`. TIME
+is whole seconds, or hours and two digits of minutes, as in `7:05` or `36:00`. Time 0 is midnight.
 
 - A booking's reply is `{"status":{…},"booked":N}`. Numbers count up from 1, a refusal uses none,
   and none is used again until a `reset`.
 - A change is made as the clock reaches its time, so the status at that second shows the new
   setting, and the flows show it a second later. One that's booked for the present is made at once.
   Those due in the same second are made in order of number.
+- A booked `duty` does nothing if its bank is empty when it falls due.
 - The timetable holds 100 bookings. One that has been made stays on it until it's cancelled.
 - After a `rewind` every booking is due again, and those for time 0 are made at once.
 - The status doesn't show what's booked, and `reserve.hours` takes no account of it.
@@ -116,7 +118,9 @@ second, so they show a change once a second has passed.
 - **The generator** refills the tank by aiming above the demand, as the table below shows, but makes
   no more than the tank has room for. From a demand of 600 L/min up, the tank doesn't refill,
   so `low_tank_pressure` stays on after a long cut until the demand falls.
-- **Each bank** holds 120,000 litres. The other takes over when the one on duty runs dry.
+- **Each bank** holds 120,000 litres. The other takes over when the one on duty runs dry, even if
+  `duty` chose that one, and stays on duty when the first is full again. `duty` takes no time and
+  needs no power, and the wards draw on the chosen bank from the next second.
 - **The compressor** moves 100 L/min from the tank into the banks. It needs power, a demand of at
   most 300 L/min, 92% at the generator and 650 kPa in the tank.
 
@@ -139,10 +143,11 @@ second, so they show a change once a second has passed.
 - Cylinders are filled only while the tank meets the wards' whole demand, and has enough left to
   go on meeting it for twenty minutes with no power. They are filled whenever they have room and
   the compressor has what it needs.
-- The reserve changes banks only when the one on duty is used up, the other holds gas, and the
-  wards need it.
+- The reserve never changes to a bank at 0 litres, by itself, by hand or by a booking. It changes by
+  itself only when the one on duty is used up and the wards need more. Until then, they get nothing
+  from the standby bank.
 - An empty bank is flagged, and stays flagged until it's full again.
-- The wards never go short while a cylinder holds gas.
+- The wards never go short while a cylinder holds gas, so they see no gap at a changeover.
 - No gas appears or vanishes in the running plant: all that's made is vented, stored or delivered.
   The cylinders lose only what the wards get from them, and each total adds up its flow.
 - The beds swap after no less than 30 seconds of running, and no more than 60.
@@ -159,10 +164,12 @@ second, so they show a change once a second has passed.
 - Changes that are sent by hand leave the timetable alone, and `reset` empties it.
 
 **The replies.** These are proved from a request's words to the JSON that's handed to the socket:
-- A command is never taken for another, or refused if it's well formed and in range. `demand`,
-  `power` and `replace` change just what they name, `advance` runs for just that long, and `reset`
-  gives the plant that the server began with. `status`, `timetable` and a refused request leave the
-  plant and the timetable alone.
+- A command that's well formed and in range is always understood, and never taken for another.
+  `demand`, `power` and `replace` change just what they name, `advance` runs for just that long, and
+  `reset` gives the plant that the server began with. `status`, `timetable` and a refused request
+  leave the plant and the timetable alone.
+- `duty` puts the bank that it names on duty and changes nothing else, so each bank's litres and
+  purity, and the hours, stay the same. It's refused just when it names a standby bank at 0 litres.
 - A request whose first word is just `#` gets the error for a missing id, with no `id`, and isn't
   remembered.
 - Every field of the status is right for the plant as the request left it, and is rounded down. The
@@ -187,8 +194,8 @@ total overflows after millions of simulated years. The totals are checked for th
 
 **The rest is only tested:**
 - In the model: that purity falls with demand, a mixture's exact purity, each turn's length, that
-  the generator recovers and a refill finishes, the reason that an idle compressor gives, and what
-  the tank and the banks hold at the start.
+  the generator recovers and a refill finishes, the reason that an idle compressor gives, what the
+  tank and the banks hold at the start, and that bank a is then on duty.
 - After a surge: that the vent stays closed after a later cut, if the demand has by then been steady
   at 630 L/min or less for a minute.
 - In a request: which datagrams are ignored, splitting one into an id and words, and where the
