@@ -134,12 +134,12 @@ second, so they show a change once a second has passed.
 ## What's proved, and what's tested
 **The plant.** These are proved for every simulated second, whatever callers have done or booked:
 - Gas below 90% is all vented. None goes into the tank or the cylinders, or to the wards. The vent
-  also opens in a power cut, and closes just when the generator is running at 92%.
-- While it supplies, the generator makes what the table says, or what the tank has room for. With
-  the demand under 600 L/min and the tank under 699 kPa, each whole second of that leaves more gas
-  in the tank.
+  also opens in a power cut. It closes once the generator is running at 92%, and no sooner.
+- From the second after the vent closes, the generator makes what the table above says, or less if
+  that's all the tank has room for. With the demand under 600 L/min and the tank under 699 kPa, each
+  whole second with the vent closed leaves more gas in the tank.
 - If the demand hasn't been over 630 L/min since the start, a `reset` or a `rewind`, nothing but a
-  power cut opens the vent. So once it has closed after a cut, it stays closed.
+  power cut opens the vent. So once it has closed after a cut, it stays closed until the next.
 - Cylinders are filled only while the tank meets the wards' whole demand, and has enough left to
   go on meeting it for twenty minutes with no power. They are filled whenever they have room and
   the compressor has what it needs.
@@ -155,9 +155,12 @@ second, so they show a change once a second has passed.
 **The timetable.** These are proved for any bookings:
 - An `advance`, or time that passes by itself, leaves the plant just as if it had been run a second
   at a time, with each booked change sent by hand at its second, in order of number. So it doesn't
-  matter how the time is cut into advances or stalls.
-- A booking adds just itself to the timetable, under the next number, and is made at once just if
-  it's due. It's refused just when its time is past or too distant, or the timetable is full.
+  matter how the time is cut into advances or stalls. A booked `duty` that would be refused by hand
+  does nothing, and nobody is told.
+- A booking is added under the next number, and leaves the others alone. Its change is made at once
+  if it's due, and otherwise waits.
+- A booking is refused if its time is past or too distant, or the timetable is full. Any other that's
+  well formed is accepted.
 - `cancel` removes just what it names, and leaves the plant alone. An unknown number is refused.
 - `rewind` keeps the timetable, and gives the plant that the server began with, with the changes for
   time 0 made. So the same timetable, left alone, gives the same day.
@@ -169,20 +172,19 @@ second, so they show a change once a second has passed.
   `reset` gives the plant that the server began with. `status`, `timetable` and a refused request
   leave the plant and the timetable alone.
 - `duty` puts the bank that it names on duty and changes nothing else, so each bank's litres and
-  purity, and the hours, stay the same. It's refused just when it names a standby bank at 0 litres.
+  purity, and the hours, stay the same. It's refused for a standby bank at 0 litres, and no other.
 - A request whose first word is just `#` gets the error for a missing id, with no `id`, and isn't
   remembered.
-- Every field of the status is right for the plant as the request left it, and is rounded down. The
-  hours go by the present demand, and ward pressure by the share of last second's that was met.
+- Every field of the status shows the plant as the request left it, rounded down. The hours go by the
+  present demand, and ward pressure by how much of the last second's demand was met.
 - A booking's reply has its number. A listing has every booking in order of number, each with the
   right `at`, `is_daily` and `next`.
-- Each alarm is listed just when the figures beside it call for it, so `low_tank_pressure` is there
-  just when the tank reads under 500 kPa.
+- Each alarm is listed when the figures in the same status call for it, and never otherwise. For
+  `low_tank_pressure`, that's when the tank reads under 500 kPa.
 - No status shows under 90% at the wards, in the tank, in a bank or from a generator that's
   `supplying`. None shows an unflagged bank at 0 litres, or filling while ward pressure is low.
-- The wards don't go short within the `hours` that are reported, whatever callers do next, unless
-  they raise the demand above what it was, by hand or by a booking that falls due, or reset or
-  rewind the plant.
+- The wards don't go short within the `hours` that are reported. Only a `reset`, a `rewind` or a higher
+  demand ends that promise, whether the demand is sent by hand or a booking falls due.
 - A change with an id is remembered with its reply. A repeat that's still remembered leaves the
   plant alone and gets that reply, so its figures and its hours are from the time of the first one.
 - No request is answered while a whole simulated second is still due, even after a stall, and
@@ -190,20 +192,24 @@ second, so they show a change once a second has passed.
 - The server sends nothing but these replies, each to the caller that asked.
 
 It's also proved that the program's own arithmetic and indexes can't crash it, until a count or a
-total overflows after millions of simulated years. The totals are checked for that as it runs.
+total overflows after millions of simulated years. That doesn't cover the libraries that it uses.
 
 **The rest is only tested:**
-- In the model: that purity falls with demand, a mixture's exact purity, each turn's length, that
-  the generator recovers and a refill finishes, the reason that an idle compressor gives, what the
-  tank and the banks hold at the start, and that bank a is then on duty.
+- Purity: its exact value at the wards, in the tank and in a refilled bank, where only the 90% limit
+  is proved. Also that the generator's purity falls with each 25 L/min more that it makes. A smaller
+  step can raise it slightly.
+- In the model: each turn's length, that the generator recovers and a refill finishes, the reason
+  that an idle compressor gives, what the tank and the banks hold at the start, and that bank a is
+  then on duty.
 - After a surge: that the vent stays closed after a later cut, if the demand has by then been steady
   at 630 L/min or less for a minute.
 - In a request: which datagrams are ignored, splitting one into an id and words, and where the
-  ranges of `demand` and `advance` end.
+  ranges of `demand`, `advance` and a `daily` time end.
 - In a reply: how the JSON's names and nulls are written, the order of the alarms, how a listing
   words each change, and which error a badly written request gets.
-- In the server: that each datagram is passed on and its reply is in fact sent, that the time due
-  follows `--speed` and the real clock, how long a change is remembered, and the exit codes.
+- In the server: that it keeps the same plant and timetable from one request to the next, that each
+  datagram is read and its reply is in fact sent, that simulated time follows `--speed` and the real
+  clock, how long a change is remembered, and the exit codes.
 
 The model is meant to be plausible, and isn't calibrated to a real plant.
 
