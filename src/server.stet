@@ -26,7 +26,7 @@ pub data Reply is Json {
 // A change that a caller gave an id. Datagrams can be lost or duplicated, so it may come again.
 data SentChange { sender: net.Peer, id: Text, order: Command }
 
-pub type Server { simulation: Simulation, pace: Pace, replies: Lru<SentChange, Text> }
+pub type Server { simulation: Simulation, pace: Pace, replies: Lru<SentChange, Reply> }
   claim lru.is_well_formed(@replies)
   claim @replies.max_entries == 10_000 and @replies.max_weight == 10_000
 
@@ -70,63 +70,47 @@ fn Reply.line(self) -> Text {
   "{json.encode(self)}\n"
 }
 
-// Whether a caller that reads this JSON gets its id back, and a status that's right for this plant.
-spec fn reports(line: Str, id: Text?, plant: Plant, booked: Int?) -> Bool {
-  any reply: Reply {
-    json.means(line, reply)
-      and reply.id == id
-      and reply.error is none
-      and reply.timetable is none
-      and reply.booked == booked
-      and reply.status is some(shown)
-      and shows_plant(shown, plant)
-      and shows_no_harm(shown)
-  }
+// Whether the reply has this id, and a status that's right for this plant.
+spec fn reports(reply: Reply, id: Text?, plant: Plant, booked: Int?) -> Bool {
+  reply.status is some(shown)
+    and reply == Reply { id, status: shown, booked }
+    and shows_plant(shown, plant)
+    and shows_no_harm(shown)
 }
 
-// Whether a caller that reads this JSON gets its id back, the timetable and nothing else.
-spec fn lists(line: Str, id: Text?, simulation: Simulation) -> Bool {
-  any reply: Reply {
-    json.means(line, reply)
-      and reply.id == id
-      and reply.error is none
-      and reply.status is none
-      and reply.booked is none
-      and reply.timetable is some(listed)
-      and lists_bookings(listed, simulation.timetable.bookings, simulation.plant.seconds)
-  }
+// Whether the reply has this id, the timetable and nothing else.
+spec fn lists(reply: Reply, id: Text?, simulation: Simulation) -> Bool {
+  reply.timetable is some(listed)
+    and reply == Reply { id, timetable: listed }
+    and lists_bookings(listed, simulation.timetable.bookings, simulation.plant.seconds)
 }
 
-// Whether the command was obeyed or refused as it should be, and this JSON says so.
-spec fn answers(line: Str, id: Text?, order: Command, was: Simulation, now: Simulation) -> Bool {
+// Whether the command was obeyed or refused as it should be, and the reply says so.
+spec fn answers(reply: Reply, id: Text?, order: Command, was: Simulation, now: Simulation) -> Bool {
   if refusal_of(order, was) is some(why) {
-    return now == was and json.means(line, Reply { id, error: why.message })
+    return now == was and reply == Reply { id, error: why.message }
   }
 
   has_obeyed(order, was, now) and match order {
-    :timetable => lists(line, id, now)
-    :book(_, _) => reports(line, id, now.plant, booked: now.timetable.last_number)
-    else => reports(line, id, now.plant, booked: none)
+    :timetable => lists(reply, id, now)
+    :book(_, _) => reports(reply, id, now.plant, booked: now.timetable.last_number)
+    else => reports(reply, id, now.plant, booked: none)
   }
 }
 
-fn Server.carry_out(edit self, order: Command, id: Text?) -> Text {
+fn Server.carry_out(edit self, order: Command, id: Text?) -> Reply {
   claim answers(result, id, order, old @simulation, @simulation)
 
   if order == :timetable {
-    listed = list_bookings(@simulation.timetable, @simulation.plant.seconds)
-    return Reply { id, timetable: listed }.line()
+    return Reply { id, timetable: list_bookings(@simulation.timetable, @simulation.plant.seconds) }
   }
 
-  booked = @simulation.obey(order) catch refusal {
-    return Reply { id, error: refusal.message }.line()
-  }
-
-  Reply { id, status: Status.of(@simulation.plant), booked }.line()
+  booked = @simulation.obey(order) catch refusal { return Reply { id, error: refusal.message } }
+  Reply { id, status: Status.of(@simulation.plant), booked }
 }
 
 // A repeat gets the reply that the first one got, even if that was a refusal.
-fn Server.carry_out_once(edit self, change: SentChange, now: MonotonicTime) -> Text {
+fn Server.carry_out_once(edit self, change: SentChange, now: MonotonicTime) -> Reply {
   claim lru.value_of(@replies, change) == result
 
   // Peeking keeps the changes in the order that they expire, so the oldest is the one pushed out.
@@ -143,7 +127,7 @@ spec fn Server.first_reply(
   id: Text?,
   order: Command,
   now: MonotonicTime,
-) -> Text? {
+) -> Reply? {
   if order is :status | :timetable { return none }
   lru.live_value_of(@replies, SentChange { sender, id: try id, order }, now)
 }
@@ -175,16 +159,20 @@ pub fn Server.reply_to(edit self, sender: net.Peer, datagram: [u8], now: Monoton
   // A repeat changes nothing, and any other request is answered as things stand.
   claim if Request.read(datagram) is some(asked) and asked.command() returns wanted {
     if (old self).first_reply(sender, asked.id, wanted, now) is some(first) {
-      @simulation == old @simulation and result == first
+      @simulation == old @simulation and result is some(line) and json.means(line, first)
     } else {
-      result is some(line) and answers(line, asked.id, wanted, old @simulation, @simulation)
+      result is some(line) and any reply: Reply {
+        json.means(line, reply) and answers(reply, asked.id, wanted, old @simulation, @simulation)
+      }
     }
   }
 
   // A change is remembered with the reply that it got, and no other remembered reply is altered.
   claim every change: SentChange {
     if is_sent_as(change, sender, datagram) {
-      lru.value_of(@replies, change) == result
+      lru.value_of(@replies, change) is some(kept)
+        and result is some(line)
+        and json.means(line, kept)
     } else {
       lru.keeps_or_loses(@replies, old @replies, change)
     }
@@ -197,8 +185,8 @@ pub fn Server.reply_to(edit self, sender: net.Peer, datagram: [u8], now: Monoton
 
   // Polls aren't remembered, so a busy dashboard can't push changes out.
   if not order.is_poll() and request.id is some(id) {
-    @carry_out_once(SentChange { sender, id, order }, now)
+    @carry_out_once(SentChange { sender, id, order }, now).line()
   } else {
-    @carry_out(order, request.id)
+    @carry_out(order, request.id).line()
   }
 }
