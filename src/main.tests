@@ -41,6 +41,11 @@ fn refusal(request: Str) -> Text {
   json.decode<Reply>(send(request)).error else panic("the request wasn't refused")
 }
 
+// Returns what a repeat should get, if this was the first reply.
+fn marked(first: Str) -> Text { first.trim_suffix("}\n") + `,"is_repeat":true}` + "\n" }
+
+fn is_marked(reply: Str) -> Bool { reply.contains("is_repeat") }
+
 test "one caller sees what another has changed" {
   with_server(() => {
     expect ask("demand 350\n").wards.demand_lpm == 350
@@ -392,7 +397,7 @@ test "a change with an id happens once, even if a copy comes after later changes
     first = send("#1 advance 60")
     _ = ask("#2 power off")
     _ = ask("#3 power on")
-    expect send("#1 advance 60") == first
+    expect send("#1 advance 60") == marked(first)
     _ = ask("#2 power off")
     seen = ask("status")
     expect seen.seconds == 60 and seen.has_power
@@ -423,12 +428,41 @@ test "a late copy of a change isn't made after a reset, and nor is a copy of the
   })
 }
 
+test "a repeat is marked, so it doesn't pass for a change that was just made" {
+  with_server(() => {
+    first = send("#1 power off")
+    expect not is_marked(first)
+    _ = ask("reset")
+    expect send("#1 power off") == marked(first) and ask("status").has_power
+    expect send("#1 power off") == marked(first)
+
+    expect not is_marked(send("#2 power off")) and not ask("status").has_power
+    expect not is_marked(send("#1 power on")) and ask("status").has_power
+  })
+}
+
+test "a repeat of a refusal or a booking is marked, but a poll or a bad request never is" {
+  with_server(() => {
+    refused = send("#c cancel 1")
+    expect refused.contains("unknown") and not is_marked(refused)
+    booked = send("#b at 60 power off")
+    expect booked.contains(`"booked":1`) and not is_marked(booked)
+    expect send("#c cancel 1") == marked(refused)
+    expect send("#b at 0:01 power off") == marked(booked) and listed().size == 1
+
+    for request in ["#s status", "#t timetable", "#e demand x"] {
+      first = send(request)
+      expect not is_marked(first) and send(request) == first
+    }
+  })
+}
+
 test "callers that act at once each have their change made once" {
   with_server(() => {
     seen = simulate(only: [], () => tasks.map(callers, caller => {
-      first = ask("#1 advance 10", caller).seconds
-      expect ask("#1 advance 10", caller).seconds == first
-      first
+      first = send("#1 advance 10", caller)
+      expect not is_marked(first) and send("#1 advance 10", caller) == marked(first)
+      json.parse(first).at("status").at("seconds").int()
     }))
 
     expect seen.sorted() == [10, 20, 30] and ask("status").seconds == 30
@@ -588,7 +622,7 @@ test "a delivery is booked once, and adds nothing to the hours before it comes" 
     expect reply.booked == 1 and reply.status?.reserve.hours == 1.63
 
     _ = ask("advance 600")
-    expect send("#d after 1:00 replace a") == first
+    expect send("#d after 1:00 replace a") == marked(first)
     expect listed() == [
       ListedBooking { number: 1, change: "replace a", at: 12_600, is_daily: false, next: 12_600 },
     ]
@@ -636,7 +670,7 @@ test "a late copy of a cancel doesn't remove a newer booking" {
   with_server(() => {
     first = send(request)
     _ = book("at 100 power off")
-    expect send(request) == first and listed().size == 1
+    expect send(request) == marked(first) and listed().size == 1
   })
 }
 
@@ -814,7 +848,7 @@ test "a late copy of a choice of bank doesn't undo a newer one" {
     first = send("#x duty b")
     expect first.contains(`"duty":"b"`)
     _ = ask("duty a")
-    expect send("#x duty b") == first and ask("status").reserve.duty == :a
+    expect send("#x duty b") == marked(first) and ask("status").reserve.duty == :a
   })
 }
 

@@ -64,7 +64,9 @@ fn check_many_callers(port: net.Port) {
     socket = connect(port)
     for id in 0..300 {
       request = "#{id} advance 1"
-      if ask(socket, request) != ask(socket, request) { panic("a repeat got a new reply") }
+      first = send(socket, request)
+      marked = concat([first[..first.size - 2], `,"is_repeat":true}`, "\n"])
+      if send(socket, request) != marked { panic("a repeat didn't get the first reply, marked") }
     }
   })
 
