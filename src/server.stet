@@ -21,6 +21,7 @@ pub data Reply is Json {
   booked: Int? = none,
   timetable: List<ListedBooking>? = none,
   error: Text? = none,
+  is_repeat: Bool? = none,  // true if this is an earlier reply sent again, and otherwise left out
 }
 
 // A change that a caller gave an id. Datagrams can be lost or duplicated, so it may come again.
@@ -111,7 +112,7 @@ fn Server.carry_out(edit self, order: Command, id: Text?) -> Reply {
 
 // A repeat gets the reply that the first one got, even if that was a refusal.
 fn Server.carry_out_once(edit self, change: SentChange, now: MonotonicTime) -> Reply {
-  claim lru.value_of(@replies, change) == result
+  claim lru.value_of(@replies, change) == (lru.live_value_of(old @replies, change, now) else result)
 
   // Peeking keeps the changes in the order that they expire, so the oldest is the one pushed out.
   if @replies.peek_index(change, now) is some(index) { return @replies.value(index) }
@@ -156,10 +157,13 @@ pub fn Server.reply_to(edit self, sender: net.Peer, datagram: [u8], now: Monoton
       and json.means(line, Reply { id: asked.id, error: why.message })
   }
 
-  // A repeat changes nothing, and any other request is answered as things stand.
+  // A repeat changes nothing, and is marked. Any other request is answered as things stand, with no
+  // mark.
   claim if Request.read(datagram) is some(asked) and asked.command() returns wanted {
     if (old self).first_reply(sender, asked.id, wanted, now) is some(first) {
-      @simulation == old @simulation and result is some(line) and json.means(line, first)
+      @simulation == old @simulation
+        and result is some(line)
+        and json.means(line, Reply { ..first, is_repeat: true })
     } else {
       result is some(line) and any reply: Reply {
         json.means(line, reply) and answers(reply, asked.id, wanted, old @simulation, @simulation)
@@ -167,14 +171,17 @@ pub fn Server.reply_to(edit self, sender: net.Peer, datagram: [u8], now: Monoton
     }
   }
 
-  // A change is remembered with the reply that it got, and no other remembered reply is altered.
+  // A change is remembered with the first reply that it got, and no other remembered reply is
+  // altered.
   claim every change: SentChange {
-    if is_sent_as(change, sender, datagram) {
+    if not is_sent_as(change, sender, datagram) {
+      lru.keeps_or_loses(@replies, old @replies, change)
+    } else if lru.live_value_of(old @replies, change, now) is some(first) {
+      lru.value_of(@replies, change) == first
+    } else {
       lru.value_of(@replies, change) is some(kept)
         and result is some(line)
         and json.means(line, kept)
-    } else {
-      lru.keeps_or_loses(@replies, old @replies, change)
     }
   }
 
