@@ -17,7 +17,7 @@
 7. No gas appears or vanishes: all that's made is vented, stored or delivered.
 8. A request changes only what it names, and its reply shows the plant as the request left it, with
    every figure rounded down. A repeat changes nothing, and gets the first reply, even if that was a
-   refusal.
+   refusal. A reply has `is_repeat` just when it's an earlier reply sent again.
 9. A request takes effect at the present, and never in time that has already passed.
 10. While the demand is under 600 L/min and the tank is under 699 kPa, each whole second that the
     generator supplies leaves more gas in the tank.

@@ -63,13 +63,15 @@ with a letter or `#`.
 
 Datagrams can be lost or duplicated, so a request may begin with an id of your choice, as in
 `#17 advance 60`, and its reply then has `"id":"17"`. If the same change comes again with the same id
-from the same address and port, it gets the first reply and isn't made twice. The server remembers a
-change for a real minute, or until 10,000 newer ones have come. A new socket may be given the port
-of one that just closed, so don't start each one's ids from 1. An id can't be empty, so a request
-such as `# power off` gets an error with no `id`, and changes nothing.
+from the same address and port, it isn't made twice. It gets the first reply with `"is_repeat":true`
+added at the end, so its status may be out of date. No other reply has that field.
 
 Bookings, `cancel` and `rewind` count as changes here, and a repeat gets the first reply even if
-that was a refusal. `status` and `timetable` are always answered afresh.
+that was a refusal. `status`, `timetable` and a badly written request are always answered afresh.
+
+The server remembers a change for a real minute, or until 10,000 newer ones have come. A new socket
+may be given the port of one that just closed, so don't start each one's ids from 1. An id can't be
+empty, so a request such as `# power off` gets an error with no `id`, and changes nothing.
 
 ## The timetable
 CHANGE is `demand N`, `power on`, `power off`, `replace a`, `replace b`, `duty a` or `duty b`. TIME
@@ -187,6 +189,7 @@ second, so they show a change once a second has passed.
   demand ends that promise, whether the demand is sent by hand or a booking falls due.
 - A change with an id is remembered with its reply. A repeat that's still remembered leaves the
   plant alone and gets that reply, so its figures and its hours are from the time of the first one.
+  It's marked with `is_repeat`, and no other reply is.
 - No request is answered while a whole simulated second is still due, even after a stall, and
   catching up drops none of that time.
 - The server sends nothing but these replies, each to the caller that asked.

@@ -110,12 +110,15 @@ fn Server.carry_out(edit self, order: Command, id: Text?) -> Reply {
   Reply { id, status: Status.of(@simulation.plant), booked }
 }
 
-// A repeat gets the reply that the first one got, even if that was a refusal.
+// A repeat gets the reply that the first one got, with a mark, even if that was a refusal.
 fn Server.carry_out_once(edit self, change: SentChange, now: MonotonicTime) -> Reply {
   claim lru.value_of(@replies, change) == (lru.live_value_of(old @replies, change, now) else result)
 
   // Peeking keeps the changes in the order that they expire, so the oldest is the one pushed out.
-  if @replies.peek_index(change, now) is some(index) { return @replies.value(index) }
+  if @replies.peek_index(change, now) is some(index) {
+    return Reply { ..@replies.value(index), is_repeat: true }
+  }
+
   reply = @carry_out(change.order, change.id)
   _ = @replies.put(change, reply, weight: 1, expires: now + remember_for)
   reply
