@@ -37,6 +37,11 @@ fn listed(request: Str = "timetable") -> List<ListedBooking> {
   json.decode<Reply>(send(request)).timetable else panic("nothing was listed")
 }
 
+// Returns each booking's `skipped`.
+fn skips() -> List<Int> {
+  json.parse(send("timetable")).at("timetable").items().map(booking => booking.at("skipped").int())
+}
+
 fn refusal(request: Str) -> Text {
   json.decode<Reply>(send(request)).error else panic("the request wasn't refused")
 }
@@ -596,9 +601,10 @@ test "the timetable lists each booking, and when it will next be made" {
     expect reply.booked == 3 and reply.status?.has_power == false
     expect refusal("at 59 power on") == "that time is in the past"
     pieces = [
-      `{"timetable":[{"number":1,"change":"demand 700","at":60,"is_daily":false,"next":null},`,
-      `{"number":2,"change":"demand 300","at":60,"is_daily":true,"next":86460},`,
-      `{"number":3,"change":"power off","at":60,"is_daily":false,"next":null}]}`,
+      `{"timetable":[`,
+      `{"number":1,"change":"demand 700","at":60,"is_daily":false,"next":null,"skipped":0},`,
+      `{"number":2,"change":"demand 300","at":60,"is_daily":true,"next":86460,"skipped":0},`,
+      `{"number":3,"change":"power off","at":60,"is_daily":false,"next":null,"skipped":0}]}`,
     ]
 
     expect send("timetable") == pieces.join("") + "\n"
@@ -905,8 +911,9 @@ test "the banks are rotated on a timetable" {
     expect ask("advance 21599").reserve.duty == :a
     morning = ask("advance 1").reserve
     expect (morning.duty, morning.a.litres, morning.b.litres) == (:b, 116_396, 120_000)
-    expect send("timetable")
-      .contains(`{"number":3,"change":"duty b","at":21600,"is_daily":true,"next":108000}`)
+    expect send("timetable").contains(
+      `{"number":3,"change":"duty b","at":21600,"is_daily":true,"next":108000,"skipped":0}`
+    )
 
     drawn = ask("advance 7200").reserve
     expect (drawn.a.litres, drawn.b.litres) == (116_396, 96_000)
@@ -934,5 +941,69 @@ test "a booked choice of an empty bank does nothing, and doesn't wait for gas" {
     expect listed().map(booking => booking.next) == [none, 97_200, none]
     expect ask("advance 86399").reserve.duty == :b
     expect ask("advance 1").reserve.duty == :a
+  })
+}
+
+test "a booked changeover that found its bank empty is listed as skipped" {
+  with_server(() => {
+    for request in ["demand 1000", "power off", "at 9000 duty a", "at 9000 replace a"] {
+      _ = ask(request)
+    }
+
+    _ = ask("advance 8999")
+    expect skips() == [0, 0]
+    banks = ask("advance 1").reserve
+    expect (banks.duty, banks.a.litres, banks.b.litres) == (:b, 120_000, 98_396)
+    pieces = [
+      `{"timetable":[`,
+      `{"number":1,"change":"duty a","at":9000,"is_daily":false,"next":null,"skipped":1},`,
+      `{"number":2,"change":"replace a","at":9000,"is_daily":false,"next":null,"skipped":0}]}`,
+    ]
+
+    expect send("timetable") == pieces.join("") + "\n"
+  })
+}
+
+test "each skip since the last rewind is counted, but naming the bank on duty isn't one" {
+  with_server(() => {
+    for request in [
+      "at 0 demand 1000", "at 0 power off", "daily 3:00 duty a", "daily 5:00 duty b",
+    ] {
+      _ = book(request)
+    }
+
+    banks = ask("advance 172800").reserve
+    expect (banks.duty, banks.a.litres, banks.b.litres) == (:b, 0, 0)
+    expect skips() == [0, 0, 2, 0]
+    expect book("after 0 duty a") == 5 and skips() == [0, 0, 2, 0, 1]
+
+    _ = ask("rewind")
+    expect skips() == [0, 0, 0, 0, 0]
+    _ = ask("advance 172800")
+    expect skips() == [0, 0, 2, 0, 1]
+
+    _ = ask("replace a")
+    expect ask("advance 10800").reserve.duty == :a and skips() == [0, 0, 2, 0, 1]
+    _ = ask("cancel 1")
+    expect skips() == [0, 2, 0, 1]
+  })
+}
+
+test "each skip in a stall is counted once" {
+  with_server(() => {
+    process = scenarios.start_command("--port 8091 --speed 86400")
+    udp_connect_to("ann", 8091)
+    wait(100ms)
+    for request in ["daily 0 demand 1000", "daily 0 power off", "daily 3:00 duty a", "rewind"] {
+      _ = ask(request)
+    }
+
+    // A stall is made up a week at a time, and this one ends in the third week.
+    process.signal(:stop)
+    wait(15s)
+    process.signal(:cont)
+    booking = json.parse(send("timetable")).at("timetable").item(2)
+    days = (booking.at("next").int() - 10_800) / 86_400
+    expect days >= 15 and booking.at("skipped").int() == days
   })
 }
