@@ -11,6 +11,7 @@ pub data ListedBooking {
   at: Int,
   is_daily: Bool,
   next: Int?,  // none when it won't be made again
+  skipped: Int,
 }
 
 pub ListedBooking is Json { writes_null = true }
@@ -35,5 +36,6 @@ pub fn list_bookings(timetable: Timetable, now: Time) -> List<ListedBooking> {
     at: booking.at,
     is_daily: booking.is_daily,
     next: booking.next_after(now),
+    skipped: booking.skipped,
   })
 }

@@ -630,7 +630,14 @@ test "a delivery is booked once, and adds nothing to the hours before it comes" 
     _ = ask("advance 600")
     expect send("#d after 1:00 replace a") == marked(first)
     expect listed() == [
-      ListedBooking { number: 1, change: "replace a", at: 12_600, is_daily: false, next: 12_600 },
+      ListedBooking {
+        number: 1,
+        change: "replace a",
+        at: 12_600,
+        is_daily: false,
+        next: 12_600,
+        skipped: 0,
+      },
     ]
 
     waiting = ask("advance 2999").reserve.a
@@ -719,8 +726,16 @@ test "a rewind keeps the timetable and its numbers, and a reset doesn't" {
 
     rewound = ask("rewind")
     expect (rewound.seconds, rewound.wards.demand_lpm) == (0, 400)
-    expect listed()
-      == [ListedBooking { number: 2, change: "demand 400", at: 0, is_daily: true, next: 86_400 }]
+    expect listed() == [
+      ListedBooking {
+        number: 2,
+        change: "demand 400",
+        at: 0,
+        is_daily: true,
+        next: 86_400,
+        skipped: 0,
+      },
+    ]
 
     expect ask("cancel all").wards.demand_lpm == 400
     expect send("timetable") == `{"timetable":[]}` + "\n"

@@ -7,7 +7,8 @@ import ./status { Status }
 import ./timetable { Timetable }
 import ./timetable_lemmas { keeps_beds_clean, keeps_reserve, sends_only_what_is_due }
 import ./timetable_rules {
-  booking_refusal, played_by_hand, was_booked, was_canceled, with_due_sent,
+  booking_refusal, counts_afresh, counts_skips, played_by_hand, was_booked, was_canceled,
+  with_due_sent,
 }
 
 pub data Simulation { plant: Plant, timetable: Timetable }
@@ -21,9 +22,10 @@ pub fn Simulation.new() -> Simulation {
 
 pub fn Simulation.advance(edit self, seconds: Int) { @timetable.play(edit @plant, seconds) }
 
-// Whether this long has passed, just as if each booked change had been sent by hand at its time.
+// Whether this long has passed, just as if each booked change had been sent by hand at its time,
+// and each one that would have been refused has been counted.
 pub spec fn has_played_for(seconds: Int, was: Simulation, now: Simulation) -> Bool {
-  now.timetable == was.timetable
+  counts_skips(was.plant, seconds, was.timetable, now.timetable)
     and now.plant == played_by_hand(was.plant, was.timetable.bookings, seconds)
 }
 
@@ -45,14 +47,14 @@ pub spec fn has_obeyed(order: Command, was: Simulation, now: Simulation) -> Bool
     :change(wanted) => was_made(wanted, was.plant, now.plant) and now.timetable == was.timetable
     :advance(seconds) => has_played_for(seconds, was, now)
     :reset => now == Simulation.new()
-    :book(when, wanted) => was_booked(when, wanted, was.plant.seconds, was.timetable, now.timetable)
+    :book(when, wanted) => was_booked(when, wanted, was.plant, was.timetable, now.timetable)
       and now.plant
         == with_due_sent(was.plant, now.timetable.bookings[was.timetable.bookings.size..])
     :cancel(number) => now.plant == was.plant and was_canceled(number, was.timetable, now.timetable)
     :cancel_all => now.plant == was.plant
       and now.timetable.bookings.is_empty()
       and now.timetable.last_number == was.timetable.last_number
-    :rewind => now.timetable == was.timetable
+    :rewind => counts_afresh(Plant.new(), was.timetable, now.timetable)
       and now.plant == with_due_sent(Plant.new(), was.timetable.bookings)
   }
 }
@@ -143,10 +145,10 @@ proof fn keeps_up_through(order: Command, was: Simulation, now: Simulation) {
     now.plant.route == :tank and now.plant.meters.vented.total <= was.plant.meters.vented.total
   }
 
-  bookings = now.timetable.bookings
+  bookings = was.timetable.bookings
   match order {
     :advance(seconds) => keeps_beds_clean(was.plant, bookings, seconds)
-    :book(_, _) => sends_only_what_is_due(was.plant, bookings[was.timetable.bookings.size..], 630)
+    :book(_, _) => sends_only_what_is_due(was.plant, now.timetable.bookings[bookings.size..], 630)
     :rewind => sends_only_what_is_due(Plant.new(), bookings, 630)
     else => {}
   }

@@ -74,8 +74,9 @@ fn Act.words(self) -> Text {
 }
 
 // A plain model: an officer with a list of reminders, who looks at it every second, sends what's
-// due by hand and then crosses it off or moves it on a day.
-type Reminder { number: Int, act: Act, at: Int, is_daily: Bool, next: Int? }
+// due by hand and then crosses it off or moves it on a day. Each reminder has a tally of the
+// times that its bank was empty.
+type Reminder { number: Int, act: Act, at: Int, is_daily: Bool, next: Int?, skipped: Int = 0 }
 type Officer { plant: Plant = Plant.new(), reminders: List<Reminder> = [], count: Int = 0 }
 
 fn send_by_hand(edit plant: Plant, act: Act) {
@@ -91,6 +92,7 @@ fn Officer.send_due(edit self) {
   for edit reminder in @reminders {
     if reminder.next != @plant.seconds { continue }
     send_by_hand(edit @plant, reminder.act)
+    if reminder.act is :duty(side) and @plant.reserve.duty != side { reminder.skipped += 1 }
     reminder.next = if reminder.is_daily { @plant.seconds + 86_400 } else { none }
   }
 }
@@ -148,7 +150,11 @@ fn Officer.follow(edit self, step: Step, edit clock: MonotonicTime) -> Text {
     }
     :rewind => {
       @plant = Plant.new()
-      for edit reminder in @reminders { reminder.next = reminder.at }
+      for edit reminder in @reminders {
+        reminder.next = reminder.at
+        reminder.skipped = 0
+      }
+
       "rewind"
     }
     :reset => {
@@ -165,10 +171,17 @@ fn Officer.idle(edit self, seconds: Int, edit clock: MonotonicTime) -> Text {
 }
 
 fn Reminder.listed(self) -> ListedBooking {
-  ListedBooking { number: @number, change: @act.words(), at: @at, is_daily: @is_daily, next: @next }
+  ListedBooking {
+    number: @number,
+    change: @act.words(),
+    at: @at,
+    is_daily: @is_daily,
+    next: @next,
+    skipped: @skipped,
+  }
 }
 
-test "the plant is just as if each booked change had been sent by hand" (steps: List<Step>) {
+fn expect_same_as_by_hand(steps: [Step]) {
   sender = fake_sender([127, 0, 0, 1], 5000)
   var clock = Clock.monotonic(), server = Server.new(1, clock), officer = Officer {}
   for step in steps {
@@ -182,4 +195,22 @@ test "the plant is just as if each booked change had been sent by hand" (steps: 
     expect json.decode<Reply>(line).timetable
       == officer.reminders.map(reminder => reminder.listed())
   }
+}
+
+test "the plant is just as if each booked change had been sent by hand" (steps: List<Step>) {
+  expect_same_as_by_hand(steps)
+}
+
+// Few drawn runs would empty a bank by themselves. This one empties both, and has a changeover to
+// each booked for the next midnight.
+test "each booking that falls due is made or counted, with the banks empty" (steps: List<Step>) {
+  start: List<Step> = [
+    :at(0, :demand(255)),
+    :at(0, :power(false)),
+    :daily(0, false, :duty(:a)),
+    :daily(1, false, :duty(:b)),
+    :stall_until_late,
+  ]
+
+  expect_same_as_by_hand(start + steps)
 }

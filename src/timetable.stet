@@ -19,8 +19,13 @@ pub type TimeOfDay = Int where 0 <= it < day
 // A booking's time, as the caller gave it.
 pub type When = at(Size) | after(Size) | daily(TimeOfDay)
 
-pub data Booking { number: Int, change: Change, at: Int, is_daily: Bool }
-  where at >= 0 and (not is_daily or at < day)
+pub data Booking {
+  number: Int,
+  change: Change,
+  at: Int,
+  is_daily: Bool,
+  skipped: Int = 0,  // how often it has found its bank empty, since it was booked or last rewound
+} where at >= 0 and (not is_daily or at < day)
 
 pub type Timetable { pub readonly bookings: List<Booking> = [], pub readonly last_number: Int = 0 }
   claim @bookings.size <= 100
@@ -90,7 +95,7 @@ pub fn Timetable.book(edit self, edit plant: Plant, when: When, change: Change) 
   } else {
     succeeds
       and result == @last_number
-      and was_booked(when, change, old plant.seconds, old self, self)
+      and was_booked(when, change, old plant, old self, self)
       and plant == with_due_sent(old plant, @bookings[old @bookings.size..])
   }
 
