@@ -1,9 +1,7 @@
 # Notes
 
 ## Open questions
-- Should `duty` be able to choose an empty bank? The ticket says that it puts the named bank on duty,
-  with no exception, but SPEC.md says that the reserve changes banks only when the other holds gas
-  (rule 3). That rule is kept, so `duty` is refused for a standby bank that reads 0 litres.
+None.
 
 ## Rules that must always hold
 1. Gas below the purity limit never goes to the wards or into cylinders.
@@ -33,6 +31,8 @@
 16. Choosing a bank moves no gas. Each bank's litres and purity, and the reserve's hours, are the same
     just after as just before.
 17. The wards see no gap at a changeover.
+18. Each time that a booking falls due, it's either made or counted once in `skipped`, however the
+    time is cut into advances or stalls.
 
 ## Other rules
 - The purity limit is 90%.
@@ -43,9 +43,8 @@
   before the reserve changes banks. With under 8 litres it reads 0 kPa, but isn't flagged for that.
 - If `duty` leaves such a trace in the standby bank, the wards get it once the chosen bank is used up,
   and the reserve doesn't change banks for it.
-- A booked `duty` is accepted whatever its bank holds. If the bank is empty when it falls due, it does
-  nothing, as by hand, and nobody is told. It doesn't wait for gas, but a daily one is due again the
-  next day.
+- A booked `duty` is accepted whatever its bank holds. If it's skipped, it doesn't wait for gas,
+  but a daily one is due again the next day.
 - The generator doesn't hold back in a surge. It follows the demand until its gas is too weak, vents
   and tries again, so it averages about 470 L/min when it's asked for 800.
 - The server listens only on the loopback address.

@@ -55,7 +55,7 @@ Send one request in each datagram, as text of at most 512 bytes.
 | `daily TIME CHANGE` | Books a change for that time of every day from the present on. TIME is under `24:00` |
 | `timetable` | Lists the bookings, and changes nothing |
 | `cancel N`, `cancel all` | Removes that booking, or all of them, and undoes nothing |
-| `rewind` | Puts the plant back as `reset` does, but keeps the timetable and its numbers |
+| `rewind` | Puts the plant back as `reset` does, but keeps the bookings and their numbers, and counts their skips afresh |
 
 The reply is a line of JSON: `{"status":{…}}`, `{"timetable":[…]}` or `{"error":"why"}`. A refused
 request changes nothing. A datagram gets no reply if it's too long, isn't UTF-8, or doesn't begin
@@ -82,16 +82,18 @@ is whole seconds, or hours and two digits of minutes, as in `7:05` or `36:00`. T
 - A change is made as the clock reaches its time, so the status at that second shows the new
   setting, and the flows show it a second later. One that's booked for the present is made at once.
   Those due in the same second are made in order of number.
-- A booked `duty` does nothing if its bank is empty when it falls due.
+- A booked `duty` does nothing if its bank is empty when it falls due, and is counted as skipped.
+  Naming the bank that's already on duty isn't a skip, even if that bank is empty.
 - The timetable holds 100 bookings. One that has been made stays on it until it's cancelled.
 - After a `rewind` every booking is due again, and those for time 0 are made at once.
 - The status doesn't show what's booked, and `reserve.hours` takes no account of it.
 
 A listing is in order of number. `at` is the booked time in seconds, which for a daily booking is
-the time of day, and `next` is when it will next be made, or null. A full listing is one datagram of
-about 8 KB, so leave room for it.
+the time of day, and `next` is when it will next be made, or null. `skipped` is how many times it
+has been skipped, since it was booked or since the last `rewind`. A full listing is one datagram of
+about 9 KB, so leave room for it.
 
-    {"timetable":[{"number":1,"change":"power off","at":3600,"is_daily":false,"next":3600}]}
+    {"timetable":[{"number":1,"change":"power off","at":3600,"is_daily":false,"next":3600,"skipped":0}]}
 
 ## The status
 Pressures are in kPa above the atmosphere, flows (`_lpm`) in litres a minute, and every figure is
@@ -157,14 +159,16 @@ second, so they show a change once a second has passed.
 **The timetable.** These are proved for any bookings:
 - An `advance`, or time that passes by itself, leaves the plant just as if it had been run a second
   at a time, with each booked change sent by hand at its second, in order of number. So it doesn't
-  matter how the time is cut into advances or stalls. A booked `duty` that would be refused by hand
-  does nothing, and nobody is told.
+  matter how the time is cut into advances or stalls.
+- Each time that a booking falls due, it's made or its `skipped` goes up by one, and never both. It's
+  skipped just when it's a `duty` that would be refused by hand. The count starts from 0 when it's
+  booked and at each `rewind`, and nothing else changes it.
 - A booking is added under the next number, and leaves the others alone. Its change is made at once
   if it's due, and otherwise waits.
 - A booking is refused if its time is past or too distant, or the timetable is full. Any other that's
   well formed is accepted.
 - `cancel` removes just what it names, and leaves the plant alone. An unknown number is refused.
-- `rewind` keeps the timetable, and gives the plant that the server began with, with the changes for
+- `rewind` keeps the bookings, and gives the plant that the server began with, with the changes for
   time 0 made. So the same timetable, left alone, gives the same day.
 - Changes that are sent by hand leave the timetable alone, and `reset` empties it.
 
@@ -180,7 +184,7 @@ second, so they show a change once a second has passed.
 - Every field of the status shows the plant as the request left it, rounded down. The hours go by the
   present demand, and ward pressure by how much of the last second's demand was met.
 - A booking's reply has its number. A listing has every booking in order of number, each with the
-  right `at`, `is_daily` and `next`.
+  right `at`, `is_daily`, `next` and `skipped`.
 - Each alarm is listed when the figures in the same status call for it, and never otherwise. For
   `low_tank_pressure`, that's when the tank reads under 500 kPa.
 - No status shows under 90% at the wards, in the tank, in a bank or from a generator that's

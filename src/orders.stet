@@ -77,7 +77,7 @@ pub fn Simulation.obey(edit self, order: Command) -> Int? fails Refusal {
     :book(when, wanted) => return @timetable.book(edit @plant, when, wanted)
     :cancel(number) => @timetable.cancel(number)
     :cancel_all => @timetable.cancel_all()
-    :rewind => @plant = @timetable.starting_plant()
+    :rewind => @plant = @timetable.rewind()
   }
 
   none

@@ -5,9 +5,10 @@
 import ./change { Change }
 import ./command { Refusal }
 import ./plant { Plant, Time }
-import ./timetable_lemmas { misses, plays_in_pieces, plays_quietly }
+import ./timetable_lemmas { ignores_counts, misses, plays_in_pieces, plays_quietly }
 import ./timetable_rules {
-  booking_refusal, falls_on, is_next, played_by_hand, was_booked, was_canceled, with_due_sent,
+  booking_refusal, counts_afresh, counts_skips, falls_on, is_next, keeps_bookings, played_by_hand,
+  skips_now, was_booked, was_canceled, with_due_sent,
 }
 
 const day = 24 * 3600
@@ -44,10 +45,10 @@ fn Booking.is_due(self, now: Time) -> Bool {
   @at == if @is_daily { now % day } else { now }
 }
 
-// A change that would be refused by hand does nothing, and there's no caller to tell.
-fn Booking.make_if_due(self, edit plant: Plant) {
+// A change that would be refused by hand does nothing. There's no caller to tell, so it's counted.
+fn Booking.make_if_due(edit self, edit plant: Plant) {
   if @is_due(plant.seconds) {
-    @change.make(edit plant) catch _ {}
+    @change.make(edit plant) catch _ { @skipped += 1 }
   }
 }
 
@@ -102,9 +103,9 @@ pub fn Timetable.book(edit self, edit plant: Plant, when: When, change: Change) 
   at = when.booked_time(plant.seconds)
   if @bookings.size == max_bookings { fail :full_timetable }
   @last_number += 1
-  booking = Booking { number: @last_number, change, at, is_daily: when is :daily(_) }
-  @bookings.push(booking)
+  var booking = Booking { number: @last_number, change, at, is_daily: when is :daily(_) }
   booking.make_if_due(edit plant)
+  @bookings.push(booking)
   booking.number
 }
 
@@ -121,33 +122,45 @@ pub fn Timetable.cancel(edit self, number: Int) fails Refusal {
 
 pub fn Timetable.cancel_all(edit self) { @bookings.clear() }
 
-fn Timetable.make_due(self, edit plant: Plant) {
-  claim plant == with_due_sent(old plant, @bookings)
+fn Timetable.make_due(edit self, edit plant: Plant) {
+  claim plant == with_due_sent(old plant, old @bookings)
+  claim keeps_bookings(old self, self)
+  claim every i in 0..@bookings.size {
+    @bookings[i].skipped == old @bookings[i].skipped + skips_now(old plant, old @bookings, i)
+  }
 
-  for booking in @bookings { booking.make_if_due(edit plant) }
+  for edit booking in @bookings { booking.make_if_due(edit plant) }
 }
 
-// Returns the plant at time 0, with that second's changes made.
-pub fn Timetable.starting_plant(self) -> Plant {
+// Forgets the skips, and returns the plant at time 0, with that second's changes made.
+pub fn Timetable.rewind(edit self) -> Plant {
+  claim result == with_due_sent(Plant.new(), old @bookings)
+  claim counts_afresh(Plant.new(), old self, self)
+
+  for edit booking in @bookings { booking.skipped = 0 }
   var plant = Plant.new()
+  proof ignores_counts(plant, old @bookings, @bookings)
   @make_due(edit plant)
   plant
 }
 
 // Runs the plant, and makes each booked change as the clock reaches its time.
-pub fn Timetable.play(self, edit plant: Plant, seconds: Int) {
-  claim plant == played_by_hand(old plant, @bookings, seconds)
+pub fn Timetable.play(edit self, edit plant: Plant, seconds: Int) {
+  claim plant == played_by_hand(old plant, old @bookings, seconds)
+  claim counts_skips(old plant, seconds, old self, self)
   claim plant.seconds == old plant.seconds + max(seconds, 0)
 
   var left = seconds
   while left > 0 {
     invariant plant.seconds == old plant.seconds + seconds - left
-    invariant plant == played_by_hand(old plant, @bookings, seconds - left)
+    invariant plant == played_by_hand(old plant, old @bookings, seconds - left)
+    invariant counts_skips(old plant, seconds - left, old self, self)
 
     stretch = @quiet_seconds(plant.seconds, at_most: left)
-    proof plays_quietly(plant, @bookings, stretch)
-    proof plays_in_pieces(old plant, @bookings, seconds - left, stretch)
+    proof plays_quietly(plant, old @bookings, stretch)
+    proof plays_in_pieces(old plant, old @bookings, seconds - left, stretch)
     plant.advance(stretch)
+    proof ignores_counts(plant, old @bookings, @bookings)
     @make_due(edit plant)
     left -= stretch
   }
