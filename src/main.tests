@@ -284,6 +284,46 @@ test "with all the gas gone, the tank's alarm comes between the reserve's and th
   })
 }
 
+test "the reserve stays low with the cylinders all but empty, even with no demand" {
+  with_server(() => {
+    for request in ["demand 10000", "power off", "advance 1490", "demand 0"] { _ = ask(request) }
+    seen = ask("advance 1")
+    expect (seen.reserve.a.litres, seen.reserve.b.litres) == (0, 63) and seen.reserve.hours is none
+    expect seen.alarms == [:reserve_low, :low_tank_pressure, :power_off, :bank_a_empty]
+    expect ask("replace a").alarms == [:low_tank_pressure, :power_off]
+  })
+}
+
+test "the reserve is low under 12000 litres, however many hours that is" {
+  with_server(() => {
+    for request in ["demand 10000", "power off", "advance 1418", "demand 3800", "advance 1"] {
+      _ = ask(request)
+    }
+
+    at_limit = ask("demand 1")
+    expect (at_limit.reserve.a.litres, at_limit.reserve.b.litres) == (0, 12_000)
+    expect at_limit.reserve.hours == 200 and not at_limit.alarms.has(:reserve_low)
+
+    low = ask("advance 1")
+    expect low.reserve.b.litres == 11_999 and low.reserve.hours == 199.99
+    expect low.alarms.first() == :reserve_low
+  })
+}
+
+test "the reserve's 12000 litres go by the two readings, and not by what they round off" {
+  with_server(() => {
+    // This empties the tank, and leaves 6000.5 litres in bank a and 5999.5 in bank b.
+    for request in ["power off", "advance 2519", "demand 9970", "advance 1", "demand 10000"] {
+      _ = ask(request)
+    }
+
+    for request in ["advance 683", "duty b", "advance 684", "demand 30"] { _ = ask(request) }
+    seen = ask("advance 1")
+    expect (seen.reserve.a.litres, seen.reserve.b.litres) == (6000, 5999)
+    expect seen.reserve.hours == 6.66 and seen.alarms.first() == :reserve_low
+  })
+}
+
 test "the totals show what happened between two polls" {
   with_server(() => {
     _ = ask("power off")
