@@ -95,9 +95,9 @@ spec fn shows_totals(shown: Totals, plant: Plant) -> Bool {
 spec fn has_right_alarms(shown: Status) -> Bool {
   listed = shown.alarms
   banks = shown.reserve
-  both_read_empty = banks.a.litres == 0 and banks.b.litres == 0
+  litres = banks.a.litres + banks.b.litres
   listed.has(:low_ward_pressure) == (shown.wards.pressure_kpa < 400)
-    and listed.has(:reserve_low) == (both_read_empty or (banks.hours is some(hours) and hours < 4))
+    and listed.has(:reserve_low) == (litres < 12_000 or (banks.hours is some(hours) and hours < 4))
     and listed.has(:on_reserve) == (banks.flow_lpm > 0)
     and listed.has(:low_tank_pressure) == (shown.tank.pressure_kpa < 500)
     and listed.has(:power_off) == (not shown.has_power)
@@ -130,7 +130,8 @@ spec fn is_safe_bank(shown: BankStatus) -> Bool {
 }
 
 // Whether a status, taken by itself, is free of the things that a dashboard must never see: weak
-// gas anywhere but the vent, an empty bank with no flag, or filling while the wards need the gas.
+// gas anywhere but the vent, an empty bank with no flag, a reserve that's all but gone with no
+// alarm, or filling while the wards need the gas.
 pub spec fn shows_no_harm(shown: Status) -> Bool {
   beds = shown.generator
   is_fit_to_breathe(shown.wards.purity_percent)
@@ -138,6 +139,8 @@ pub spec fn shows_no_harm(shown: Status) -> Bool {
     and (is_fit_to_breathe(beds.purity_percent) or beds.state != :supplying)
     and is_safe_bank(shown.reserve.a)
     and is_safe_bank(shown.reserve.b)
+    and (shown.reserve.a.litres + shown.reserve.b.litres >= 12_000
+      or shown.alarms.has(:reserve_low))
     and (shown.compressor.flow_lpm == 0
       or (shown.wards.pressure_kpa == 400 and shown.reserve.flow_lpm == 0))
 }
