@@ -33,6 +33,7 @@ None.
 17. The wards see no gap at a changeover.
 18. Each time that a booking falls due, it's either made or counted once in `skipped`, however the
     time is cut into advances or stalls.
+19. No status shows under 12000 litres in the two banks together without `reserve_low`.
 
 ## Other rules
 - The purity limit is 90%.

@@ -103,7 +103,7 @@ second, so they show a change once a second has passed.
 | Field | What it holds |
 |-|-|
 | `seconds`, `has_power` | The simulated time, and whether the power is on |
-| `alarms` | Any of `low_ward_pressure`, `reserve_low` (under 4 hours, or both banks at 0 litres), `on_reserve`, `low_tank_pressure` (under 500 kPa), `power_off`, `weak_gas` (venting), `bank_a_empty` and `bank_b_empty`, in that order |
+| `alarms` | Any of `low_ward_pressure`, `reserve_low` (under 4 hours, or the two banks' `litres` add up to under 12000), `on_reserve`, `low_tank_pressure` (under 500 kPa), `power_off`, `weak_gas` (venting), `bank_a_empty` and `bank_b_empty`, in that order |
 | `wards` | `demand_lpm`, `flow_lpm`, `pressure_kpa` (normally 400) and `purity_percent` (null with no flow) |
 | `generator` | `state` (`supplying`, `venting` or `stopped`), `flow_lpm`, `vented_lpm`, `purity_percent`, `working_bed` (`left` or `right`), `turn_elapsed_seconds`, `turn_length_seconds`, and each bed's nitrogen as `working_load_percent` and `resting_load_percent` |
 | `tank` | `pressure_kpa` (700 when full) and `purity_percent` |
@@ -186,7 +186,8 @@ second, so they show a change once a second has passed.
 - A booking's reply has its number. A listing has every booking in order of number, each with the
   right `at`, `is_daily`, `next` and `skipped`.
 - Each alarm is listed when the figures in the same status call for it, and never otherwise. For
-  `low_tank_pressure`, that's when the tank reads under 500 kPa.
+  `low_tank_pressure`, that's when the tank reads under 500 kPa. For `reserve_low`, it's when the
+  hours read under 4, or the two banks read under 12000 litres together, whatever the demand.
 - No status shows under 90% at the wards, in the tank, in a bank or from a generator that's
   `supplying`. None shows an unflagged bank at 0 litres, or filling while ward pressure is low.
 - The wards don't go short within the `hours` that are reported. Only a `reset`, a `rewind` or a higher

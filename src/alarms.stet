@@ -3,6 +3,7 @@ import ./controller { tank_gas_per_kpa }
 import ./plant { Plant }
 
 const low_reserve_hours = 4
+const low_reserve_litres = 12_000
 const low_tank_kpa = 500
 
 // These are listed with the most urgent first.
@@ -19,7 +20,7 @@ pub type Alarm =
 fn is_raised(alarm: Alarm, plant: Plant) -> Bool {
   match alarm {
     :low_ward_pressure => plant.last.to_wards.amount < plant.last.demand
-    :reserve_low => plant.reserve.is_empty()
+    :reserve_low => plant.reserve.a.litres() + plant.reserve.b.litres() < low_reserve_litres
       or (plant.reserve.hundredths_of_hours(plant.demand) is some(n)
         and n < 100 * low_reserve_hours)
     :on_reserve => plant.last.from_reserve > 0

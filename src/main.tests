@@ -155,6 +155,23 @@ test "a bank that reads 0 litres is flagged, even with a trace of gas left in it
   })
 }
 
+test "a bank that reads 0 litres shows no purity, though the wards still get its trace" {
+  with_server(() => {
+    for request in ["demand 1017", "power off"] { _ = ask(request) }
+    low = ask("advance 7574").reserve.a
+    expect low.litres == 17 and low.purity_percent == 99.5
+
+    empty = ask("advance 1").reserve
+    expect empty.duty == :a and empty.a.is_flagged_empty
+    expect empty.a.litres == 0 and empty.a.purity_percent is none
+
+    _ = ask("demand 1")
+    seen = ask("advance 1")
+    expect seen.wards.flow_lpm == 1 and seen.wards.purity_percent == 99.5
+    expect seen.reserve.duty == :a and seen.reserve.b.litres == 120_000
+  })
+}
+
 test "the hours in the reply to a surge are really there" {
   with_server(() => {
     for request in ["power off", "advance 3600"] { _ = ask(request) }

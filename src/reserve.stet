@@ -25,6 +25,9 @@ fn Bank.bought() -> Bank {
 
 pub fn Bank.amount(self) -> Amount { @cylinders.gas.amount }
 
+// What the bank reads, which leaves out any part of a litre.
+pub fn Bank.litres(self) -> Int { @amount() / litre }
+
 // Gives as much as it can of what's wanted.
 fn Bank.draw(edit self, wanted: Flow) -> Gas {
   drawn = @cylinders.release(min(wanted, @amount()))
@@ -79,8 +82,6 @@ pub spec fn Reserve.standby(self) -> Bank {
 pub fn Reserve.total(self) -> Amount { @a.amount() + @b.amount() }
 
 pub fn Reserve.room(self) -> Amount { 2 * bank_capacity - @total() }
-
-pub fn Reserve.is_empty(self) -> Bool { @a.cylinders.is_empty() and @b.cylinders.is_empty() }
 
 // The code and its claims both use these readings, so a slip in one would otherwise change both.
 pub proof fn readings_are_true(reserve: Reserve) {

@@ -118,7 +118,7 @@ fn generator_status(plant: Plant) -> GeneratorStatus {
 
 fn bank_status(bank: Bank) -> BankStatus {
   BankStatus {
-    litres: bank.amount() / litre,
+    litres: bank.litres(),
     pressure_kpa: bank.amount() / bank_gas_per_kpa,
     purity_percent: purity_if_any(bank.cylinders.gas),
     is_flagged_empty: bank.is_flagged,
