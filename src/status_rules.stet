@@ -20,11 +20,12 @@ spec fn shows_purity(shown: Hundredths, parts_per_billion: Int) -> Bool {
   rounds_down(shown.units, parts_per_billion, unit: 100_000)
 }
 
-spec fn shows_purity_if_any(shown: Hundredths?, gas: Gas) -> Bool {
+// Whether there's a purity just when the reading beside it is over 0, and it's this gas's.
+spec fn shows_purity_if_any(shown: Hundredths?, gas: Gas, reading: Int) -> Bool {
   if shown is some(purity) {
-    gas.amount > 0 and shows_purity(purity, gas.purity)
+    reading > 0 and shows_purity(purity, gas.purity)
   } else {
-    gas.amount == 0
+    reading == 0
   }
 }
 
@@ -34,7 +35,7 @@ spec fn shows_wards(shown: WardStatus, plant: Plant) -> Bool {
   given = plant.last.to_wards.amount
   shown.demand_lpm == plant.demand
     and shown.flow_lpm == given
-    and shows_purity_if_any(shown.purity_percent, plant.last.to_wards)
+    and shows_purity_if_any(shown.purity_percent, plant.last.to_wards, reading: shown.flow_lpm)
     and if given >= asked {
       shown.pressure_kpa == 400
     } else {
@@ -60,7 +61,7 @@ spec fn shows_bank(shown: BankStatus, bank: Bank) -> Bool {
   held = bank.cylinders.gas
   shows_litres(shown.litres, held.amount)
     and rounds_down(shown.pressure_kpa, held.amount, unit: 8 * 60)
-    and shows_purity_if_any(shown.purity_percent, held)
+    and shows_purity_if_any(shown.purity_percent, held, reading: shown.litres)
     and shown.is_flagged_empty == bank.is_flagged
 }
 
