@@ -109,7 +109,7 @@ second, so they show a change once a second has passed.
 | `tank` | `pressure_kpa` (700 when full) and `purity_percent` |
 | `compressor` | `flow_lpm`, and `state`, which is `filling` or the first reason not to: `no_power`, `banks_full`, `wards_busy`, `low_purity` or `tank_low` |
 | `reserve` | `hours` that the cylinders alone would meet the present demand (null with no demand), `flow_lpm`, the `duty` bank, and banks `a` and `b` |
-| `reserve.a`, `reserve.b` | `litres`, `pressure_kpa` (15000 when full), `purity_percent` (null with no gas) and `is_flagged_empty` |
+| `reserve.a`, `reserve.b` | `litres`, `pressure_kpa` (15000 when full), `purity_percent` (null at 0 litres) and `is_flagged_empty` |
 | `total_litres` | What has been `made`, `vented`, `filled` into cylinders, `delivered` to the wards and left `unmet`, since time 0 |
 
 ## How the plant behaves
@@ -182,7 +182,8 @@ second, so they show a change once a second has passed.
 - A request whose first word is just `#` gets the error for a missing id, with no `id`, and isn't
   remembered.
 - Every field of the status shows the plant as the request left it, rounded down. The hours go by the
-  present demand, and ward pressure by how much of the last second's demand was met.
+  present demand, and ward pressure by how much of the last second's demand was met. A bank's purity
+  is null just when it reads 0 litres.
 - A booking's reply has its number. A listing has every booking in order of number, each with the
   right `at`, `is_daily`, `next` and `skipped`.
 - Each alarm is listed when the figures in the same status call for it, and never otherwise. For

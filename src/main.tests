@@ -621,6 +621,30 @@ test "a time that's too distant is told so, however large it is" {
   })
 }
 
+test "however large a time is, it doesn't change which fault is told first" {
+  time = each("99999999999999:00", "99999999999999999999:00", "9".repeat(30))
+  with_server(() => {
+    bad_change = refusal("at 9999:00 bad")
+    expect bad_change.starts_with("the change to book is")
+    expect refusal("at {time} bad") == bad_change and refusal("after {time} bad") == bad_change
+    for change in ["power off", "bad"] {
+      expect refusal("daily 24:00 {change}") == "a daily time is under 24:00"
+      expect refusal("daily {time} {change}") == "a daily time is under 24:00"
+    }
+
+    expect refusal("at {time} power off").contains("too distant")
+    expect book("after 5 power off") == 1
+  })
+}
+
+test "an enormous time is repeated like any that's too distant, and isn't taken for another" {
+  with_server(() => {
+    first = send("#1 at 99999999999999:00 power off")
+    expect send("#1 at 99999999999999:01 power off") == first
+    expect send("#1 at 99999999999999:00 power off") == marked(first)
+  })
+}
+
 test "a repeat of a refused booking is refused, though it would now succeed" {
   with_server(() => {
     first = refusal("#1 at 31536001 power off")

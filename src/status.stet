@@ -3,7 +3,7 @@
 import json { Json }
 import ./alarms { Alarm }
 import ./controller
-import ./gas { Gas, Purity, Vessel, litre, percent }
+import ./gas { Purity, Vessel, litre, percent }
 import ./generator { Bed, Load, bed_capacity }
 import ./meters { Meters }
 import ./plant { Plant }
@@ -62,7 +62,7 @@ pub ReserveStatus is Json { writes_null = true }
 pub data BankStatus {
   litres: Int,
   pressure_kpa: Int,
-  purity_percent: Hundredths?,  // none when it holds nothing
+  purity_percent: Hundredths?,  // none when it reads 0 litres
   is_flagged_empty: Bool,
 }
 
@@ -72,8 +72,9 @@ pub data Totals { made: Int, vented: Int, filled: Int, delivered: Int, unmet: In
 
 fn purity_percent(purity: Purity) -> Hundredths { Hundredths.units(purity * 100 / percent) }
 
-fn purity_if_any(gas: Gas) -> Hundredths? {
-  if gas.amount > 0 { purity_percent(gas.purity) } else { none }
+// The reading is the flow or the litres that are shown beside the purity.
+fn purity_if_any(purity: Purity, reading: Int) -> Hundredths? {
+  if reading > 0 { purity_percent(purity) } else { none }
 }
 
 fn load_percent(load: Load) -> Int { load * 100 / bed_capacity }
@@ -84,7 +85,7 @@ fn ward_status(plant: Plant) -> WardStatus {
     demand_lpm: plant.demand,
     flow_lpm: delivered.amount,
     pressure_kpa: controller.ward_kpa(plant.last.demand, delivered.amount),
-    purity_percent: purity_if_any(delivered),
+    purity_percent: purity_if_any(delivered.purity, reading: delivered.amount),
   }
 }
 
@@ -120,7 +121,7 @@ fn bank_status(bank: Bank) -> BankStatus {
   BankStatus {
     litres: bank.litres(),
     pressure_kpa: bank.amount() / bank_gas_per_kpa,
-    purity_percent: purity_if_any(bank.cylinders.gas),
+    purity_percent: purity_if_any(bank.cylinders.gas.purity, reading: bank.litres()),
     is_flagged_empty: bank.is_flagged,
   }
 }
