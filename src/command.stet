@@ -62,23 +62,29 @@ spec fn asks_for_change(words: [Str], wanted: Change) -> Bool {
   }
 }
 
-// A number that's too large for a Size is read as the largest, which is still too distant.
-spec fn gives_time(word: Str, seconds: Int) -> Bool {
+// The seconds in a time that's well written. A number that's too large for a Size is read as the
+// largest, which is still too distant.
+spec fn time_given(word: Str) -> Int? {
   (first, rest) = word.cut(':')
-  count = first.parse_size_clamped() else return false
-  digits = rest else return seconds == count
-  digits.size == 2
-    and digits.parse_digits(10) is some(minutes)
-    and minutes <= 59
-    and seconds == count * 3600 + minutes * 60
+  count = try first.parse_size_clamped()
+  digits = rest else return count
+  minutes = try digits.parse_digits(10)
+  if digits.size == 2 and minutes <= 59 { count * 3600 + minutes * 60 } else { none }
 }
 
 spec fn gives_when(verb: Str, word: Str, when: When) -> Bool {
   match when {
-    :at(time) => verb == "at" and gives_time(word, time)
-    :after(delay) => verb == "after" and gives_time(word, delay)
-    :daily(time) => verb == "daily" and gives_time(word, time)
+    :at(time) => verb == "at" and time_given(word) == time
+    :after(delay) => verb == "after" and time_given(word) == delay
+    :daily(time) => verb == "daily" and time_given(word) == time
   }
+}
+
+// The first fault in how a booking is written. A time that's past or too distant isn't one.
+spec fn first_fault(verb: Str, time: Str, change: [Str]) -> Refusal? {
+  seconds = time_given(time) else return :bad_time
+  if verb == "daily" and seconds >= 86_400 { return :bad_time_of_day }
+  if any wanted: Change { asks_for_change(change, wanted) } { none } else { :bad_change }
 }
 
 // Whether these words are how README.md says to ask for this command.
@@ -184,6 +190,15 @@ pub fn Request.command(self) -> Command fails Refusal {
   claim if succeeds { asks_for(@words, result) }
   claim every order: Command {
     if asks_for(@words, order) and not @is_id_missing { succeeds }
+  }
+
+  // A booking is told of the first fault in how it's written, however large its time is.
+  claim if @words is ["at" | "after" | "daily", time, ..] and not @is_id_missing {
+    if first_fault(@words[0], time, @words[2..]) is some(fault) {
+      fails why and why == fault
+    } else {
+      succeeds
+    }
   }
 
   // What looks like a line that's been commented out is never obeyed.
