@@ -65,9 +65,13 @@ None.
   that's under way, so the first one after them may come early.
 - All callers share one timetable, and any of them can cancel any booking.
 - An `after` booking keeps the time that it worked out to, so a `rewind` replays it at that time.
-- A booking with several faults is told of the first: how its time is written, its change, a past or
-  too distant time, and then a full timetable.
-- A repeat may spell its time another way, as in `at 60` and `at 0:01`.
+- A booking with several faults is told of the first, however large its time is: how its time is
+  written, a daily time that isn't under 24:00, its change, a past or too distant time, and then a
+  full timetable.
+- A repeat may spell its time another way, as in `at 60` and `at 0:01`. A booking that's refused as
+  too distant isn't badly written, so it's remembered, however large its time is.
+- Seconds, hours or a booking's number over 2^56 are read as 2^56. So two requests with one id that
+  differ only in such a number count as a repeat. Both are refused anyway.
 - A request whose first word is just `#` is told that its id is missing, whatever follows. The reply
   has no `id`, and the request changes nothing and isn't remembered.
 - A server that was suspended makes up all the time that it missed before it answers again.

@@ -179,6 +179,8 @@ second, so they show a change once a second has passed.
   leave the plant and the timetable alone.
 - `duty` puts the bank that it names on duty and changes nothing else, so each bank's litres and
   purity, and the hours, stay the same. It's refused for a standby bank at 0 litres, and no other.
+- A badly written booking is told of its first fault, however large its time is: how the time is
+  written, a daily time that isn't under 24:00, and then the change.
 - A request whose first word is just `#` gets the error for a missing id, with no `id`, and isn't
   remembered.
 - Every field of the status shows the plant as the request left it, rounded down. The hours go by the
@@ -213,9 +215,10 @@ total overflows after millions of simulated years. That doesn't cover the librar
 - After a surge: that the vent stays closed after a later cut, if the demand has by then been steady
   at 630 L/min or less for a minute.
 - In a request: which datagrams are ignored, splitting one into an id and words, and where the
-  ranges of `demand`, `advance` and a `daily` time end.
+  ranges of `demand` and `advance` end.
 - In a reply: how the JSON's names and nulls are written, the order of the alarms, how a listing
-  words each change, and which error a badly written request gets.
+  words each change, and which error a badly written request gets, unless it's a booking
+  with a time.
 - In the server: that it keeps the same plant and timetable from one request to the next, that each
   datagram is read and its reply is in fact sent, that simulated time follows `--speed` and the real
   clock, how long a change is remembered, and the exit codes.

@@ -2,7 +2,7 @@
 import ./change { Change }
 import ./gas { Flow, max_flow }
 import ./reserve { Side }
-import ./timetable { TimeOfDay, When, max_bookings, max_days_ahead }
+import ./timetable { GivenTime, TimeOfDay, When, max_bookings, max_days_ahead }
 
 // Other callers wait while the plant is advanced, so one request can't ask for more than a week.
 pub const max_advance = 7 * 24 * 3600
@@ -115,14 +115,15 @@ fn parse_change(words: [Str]) -> Change? {
   }
 }
 
-// Reads whole seconds, or hours and minutes.
-fn parse_time(word: Str) -> Size fails Refusal {
+// Reads whole seconds, or hours and minutes. Whether that's too distant is for the timetable to
+// say.
+fn parse_time(word: Str) -> GivenTime fails Refusal {
   (first, rest) = word.cut(':')
   count = first.parse_size_clamped() else fail :bad_time
   digits = rest else return count
   minutes = digits.parse_digits(10) else fail :bad_time
   if digits.size != 2 or minutes > 59 { fail :bad_time }
-  Size.of(i128(count) * 3600 + minutes * 60) else fail :distant_time
+  i128(count) * 3600 + minutes * 60
 }
 
 fn parse_time_of_day(word: Str) -> TimeOfDay fails Refusal {

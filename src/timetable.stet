@@ -17,8 +17,11 @@ pub const max_bookings = 100
 
 pub type TimeOfDay = Int where 0 <= it < day
 
+// Seconds, with room for the most hours that a request is read as.
+pub type GivenTime = i128 where 0 <= it < 1 << 68
+
 // A booking's time, as the caller gave it.
-pub type When = at(Size) | after(Size) | daily(TimeOfDay)
+pub type When = at(GivenTime) | after(GivenTime) | daily(TimeOfDay)
 
 pub data Booking {
   number: Int,
@@ -77,7 +80,7 @@ fn Timetable.quiet_seconds(self, now: Time, at_most: Int) -> Int {
 
 // Returns the booking's `at`, if that's from the present to a year ahead.
 fn When.booked_time(self, now: Time) -> Int fails Refusal {
-  time: Int = match self {
+  time: i128 = match self {
     :at(time) => time
     :after(delay) => now + delay
     :daily(time) => return time
@@ -85,7 +88,7 @@ fn When.booked_time(self, now: Time) -> Int fails Refusal {
 
   if time < now { fail :past_time }
   if time - now > max_days_ahead * day { fail :distant_time }
-  time
+  Int(time)
 }
 
 // Returns the booking's number. If it's due at the present, it's made at once.
