@@ -61,8 +61,8 @@ None.
   flow is still 150 L/min, so the tank can fall.
 - A bed's turn is shortened if the flow rises partway through, but isn't lengthened if it falls.
 - When the wards go short, their pressure falls in step with the share of their demand that's unmet.
-- `reset` and `rewind` don't forget the ids of earlier changes. Nor do they restart the second
-  that's under way, so the first one after them may come early.
+- `reset` and `rewind` don't restart the second that's under way, so the first one after them may
+  come early.
 - All callers share one timetable, and any of them can cancel any booking.
 - An `after` booking keeps the time that it worked out to, so a `rewind` replays it at that time.
 - A booking with several faults is told of the first, however large its time is: how its time is
@@ -77,3 +77,4 @@ None.
 - A server that was suspended makes up all the time that it missed before it answers again.
 - `--port 0` listens at a port that the system picks, and doesn't say which.
 - The exit code is 0 after a signal to stop, 2 for a bad option, and 1 if the port can't be used.
+  If `ready` couldn't be written, the server still answers, but exits with 101 after the signal.

@@ -59,7 +59,7 @@ Send one request in each datagram, as text of at most 512 bytes.
 
 The reply is a line of JSON: `{"status":{…}}`, `{"timetable":[…]}` or `{"error":"why"}`. A refused
 request changes nothing. A datagram gets no reply if it's too long, isn't UTF-8, or doesn't begin
-with a letter or `#`.
+with a letter or `#`, once any leading white space is skipped.
 
 Datagrams can be lost or duplicated, so a request may begin with an id of your choice, as in
 `#17 advance 60`, and its reply then has `"id":"17"`. If the same change comes again with the same id
@@ -69,9 +69,13 @@ added at the end, so its status may be out of date. No other reply has that fiel
 Bookings, `cancel` and `rewind` count as changes here, and a repeat gets the first reply even if
 that was a refusal. `status`, `timetable` and a badly written request are always answered afresh.
 
-The server remembers a change for a real minute, or until 10,000 newer ones have come. A new socket
-may be given the port of one that just closed, so don't start each one's ids from 1. An id can't be
-empty, so a request such as `# power off` gets an error with no `id`, and changes nothing.
+The server remembers a change for a real minute, or until 10,000 newer ones have come. A stall
+counts toward that minute, so a copy that waits out a long one is made again. `reset` and `rewind`
+keep the ids, so use new ones to play a day again. A new socket may be given the port of one that
+just closed, so don't start each one's ids from 1.
+
+Any first word that begins with `#` is an id, except `#` alone. So `## power off` is obeyed, with
+the id `#`, while `# power off` gets an error with no `id`, and changes nothing.
 
 ## The timetable
 CHANGE is `demand N`, `power on`, `power off`, `replace a`, `replace b`, `duty a` or `duty b`. TIME
@@ -106,7 +110,7 @@ second, so they show a change once a second has passed.
 | `alarms` | Any of `low_ward_pressure`, `reserve_low` (under 4 hours, or the two banks' `litres` add up to under 12000), `on_reserve`, `low_tank_pressure` (under 500 kPa), `power_off`, `weak_gas` (venting), `bank_a_empty` and `bank_b_empty`, in that order |
 | `wards` | `demand_lpm`, `flow_lpm`, `pressure_kpa` (normally 400) and `purity_percent` (null with no flow) |
 | `generator` | `state` (`supplying`, `venting` or `stopped`), `flow_lpm`, `vented_lpm`, `purity_percent`, `working_bed` (`left` or `right`), `turn_elapsed_seconds`, `turn_length_seconds`, and each bed's nitrogen as `working_load_percent` and `resting_load_percent` |
-| `tank` | `pressure_kpa` (700 when full) and `purity_percent` |
+| `tank` | `pressure_kpa` (700 when full, but a full tank reads 699 while the wards draw on it) and `purity_percent` |
 | `compressor` | `flow_lpm`, and `state`, which is `filling` or the first reason not to: `no_power`, `banks_full`, `wards_busy`, `low_purity` or `tank_low` |
 | `reserve` | `hours` that the cylinders alone would meet the present demand (null with no demand), `flow_lpm`, the `duty` bank, and banks `a` and `b` |
 | `reserve.a`, `reserve.b` | `litres`, `pressure_kpa` (15000 when full), `purity_percent` (null at 0 litres) and `is_flagged_empty` |
@@ -115,6 +119,7 @@ second, so they show a change once a second has passed.
 ## How the plant behaves
 - **The beds** swap every 60 seconds when idle, and every 30 from their rated 500 L/min up. They give
   about 95% oxygen at 200 L/min and 93% at 500, and drop below the 90% limit just above 630.
+  Purity falls with demand overall, and may step up slightly on the way, as from 499 to 500 L/min.
 - **The vent** opens below 90%, and closes at 92%. Meanwhile the generator runs gently, to clean its
   beds. After a long power cut that takes a few minutes, and in a surge it happens over and over.
 - **The tank** feeds the wards down to 420 kPa, which takes 42 minutes at 200 L/min with no power.
@@ -160,9 +165,9 @@ second, so they show a change once a second has passed.
 - An `advance`, or time that passes by itself, leaves the plant just as if it had been run a second
   at a time, with each booked change sent by hand at its second, in order of number. So it doesn't
   matter how the time is cut into advances or stalls.
-- Each time that a booking falls due, it's made or its `skipped` goes up by one, and never both. It's
-  skipped just when it's a `duty` that would be refused by hand. The count starts from 0 when it's
-  booked and at each `rewind`, and nothing else changes it.
+- Each time that a booking falls due, it's made or its `skipped` goes up by one, and never both.
+  It's skipped just when it's a `duty` that would be refused by hand. The count starts from 0 when
+  it's booked and at each `rewind`, and nothing else changes it.
 - A booking is added under the next number, and leaves the others alone. Its change is made at once
   if it's due, and otherwise waits.
 - A booking is refused if its time is past or too distant, or the timetable is full. Any other that's

@@ -1,4 +1,5 @@
 # Reviews
+The owner has settled every question below, and README.md and NOTES.md say what holds today.
 
 ## 2027-01-09, at 8b85ef4
 **No bug found.** Each example begins with `reset`, at `--speed 0`.

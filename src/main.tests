@@ -481,6 +481,26 @@ test "only the same change, from the same caller and within a minute, is a repea
   })
 }
 
+test "a stall counts toward the minute for which a change is remembered" {
+  (stall, seconds) = each((58s, 60), (61s, 120))
+  with_server(() => {
+    process = scenarios.start_command("--port 8091 --speed 0")
+    udp_connect_to("ann", 8091)
+    wait(100ms)
+    _ = ask("#k advance 60")
+    process.signal(:stop)
+    wait(stall)
+    process.signal(:cont)
+    expect ask("#k advance 60").seconds == seconds
+  })
+}
+
+test "a request is obeyed after white space, or after an id that's a #" {
+  with_server(() => {
+    expect not ask(each(" \t\npower off", "## power off")).has_power
+  })
+}
+
 test "a late copy of a change isn't made after a reset, and nor is a copy of the reset" {
   with_server(() => {
     for request in ["#1 power off", "#2 reset", "advance 5", "#1 power off"] { _ = ask(request) }
