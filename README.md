@@ -75,7 +75,8 @@ keep the ids, so use new ones to play a day again. A new socket may be given the
 just closed, so don't start each one's ids from 1.
 
 Any first word that begins with `#` is an id, except `#` alone. So `## power off` is obeyed, with
-the id `#`, while `# power off` gets an error with no `id`, and changes nothing.
+the id `#`, while `# power off` is badly written. It's told that its id is missing, whatever follows
+the `#`, and the reply has no `id`.
 
 ## The timetable
 CHANGE is `demand N`, `power on`, `power off`, `replace a`, `replace b`, `duty a` or `duty b`. TIME
@@ -120,8 +121,9 @@ second, so they show a change once a second has passed.
 - **The beds** swap every 60 seconds when idle, and every 30 from their rated 500 L/min up. They give
   about 95% oxygen at 200 L/min and 93% at 500, and drop below the 90% limit just above 630.
   Purity falls with demand overall, and may step up slightly on the way, as from 499 to 500 L/min.
-- **The vent** opens below 90%, and closes at 92%. Meanwhile the generator runs gently, to clean its
-  beds. After a long power cut that takes a few minutes, and in a surge it happens over and over.
+- **The vent** opens below 90% or in a power cut, and closes once the generator is running at 92%.
+  Meanwhile the generator makes just 150 L/min, to clean its beds. After a long cut that takes a few
+  minutes. In a surge it happens over and over, so a demand of 800 L/min gets about 470 on average.
 - **The tank** feeds the wards down to 420 kPa, which takes 42 minutes at 200 L/min with no power.
   The reserve makes up what it can't give, and ward pressure falls only when that's used up too.
 - **The generator** refills the tank by aiming above the demand, as the table below shows, but makes
@@ -130,8 +132,8 @@ second, so they show a change once a second has passed.
 - **Each bank** holds 120,000 litres. The other takes over when the one on duty runs dry, even if
   `duty` chose that one, and stays on duty when the first is full again. `duty` takes no time and
   needs no power, and the wards draw on the chosen bank from the next second.
-- **The compressor** moves 100 L/min from the tank into the banks. It needs power, a demand of at
-  most 300 L/min, 92% at the generator and 650 kPa in the tank.
+- **The compressor** moves 100 L/min from the tank into the banks. It needs power, a quiet hour, 92%
+  at the generator and 650 kPa in the tank. Any hour is quiet while the demand is at most 300 L/min.
 
 | Demand, in L/min | What the generator aims for while it supplies |
 |-|-|
