@@ -1,7 +1,7 @@
 // These tests run the real main on a simulated network and clock.
 import json
 import tasks
-import server/scenarios { checkpoint, send_sigterm, udp_connect_to, wait, write_bytes }
+import server/scenarios { HostProcess, checkpoint, send_sigterm, udp_connect_to, wait, write_bytes }
 import ./listing { ListedBooking }
 import ./server { Reply }
 import ./status { ReserveStatus, Status, Totals }
@@ -19,6 +19,21 @@ fn with_speed(speed: Str, scenario: fn()) {
   })
 }
 
+// Starts a server that can be suspended, and has this caller talk to it from now on.
+fn start_second_server(speed: Int, caller: Str = "ann") -> HostProcess {
+  process = scenarios.start_command("--port 8091 --speed {speed}")
+  udp_connect_to(caller, 8091)
+  wait(100ms)
+  process
+}
+
+// Suspends the server for this long, and then resumes it.
+fn stall(process: HostProcess, length: Duration) {
+  process.signal(:stop)
+  wait(length)
+  process.signal(:cont)
+}
+
 // Sends a datagram, and returns the reply, which is empty if none came.
 fn send(datagram: [u8], caller: Str = "ann") -> Text {
   write_bytes(caller, datagram, 100ms).bytes().utf8_lossy()
@@ -28,9 +43,17 @@ fn ask(request: Str, caller: Str = "ann") -> Status {
   json.decode<Reply>(send(request, caller)).status else panic("the request was refused")
 }
 
+fn ask_all(requests: [Str]) {
+  for request in requests { _ = ask(request) }
+}
+
 // Returns the booking's number.
 fn book(request: Str, caller: Str = "ann") -> Int {
   json.decode<Reply>(send(request, caller)).booked else panic("nothing was booked")
+}
+
+fn book_all(requests: [Str]) {
+  for request in requests { _ = book(request) }
 }
 
 fn listed(request: Str = "timetable") -> List<ListedBooking> {
@@ -50,6 +73,11 @@ fn refusal(request: Str) -> Text {
 fn marked(first: Str) -> Text { first.trim_suffix("}\n") + `,"is_repeat":true}` + "\n" }
 
 fn is_marked(reply: Str) -> Bool { reply.contains("is_repeat") }
+
+// From a fresh plant, this uses up bank a and leaves a sixtieth of a litre in bank b.
+fn leave_trace_in_bank_b() {
+  ask_all(["power off", "demand 10000", "advance 1490", "demand 3799", "advance 1"])
+}
 
 test "one caller sees what another has changed" {
   with_server(() => {
@@ -88,7 +116,7 @@ test "weak gas is vented after a power cut, and the wards get none of it" {
 // The other tests read a reply with the types that wrote it, so they'd miss a name that changed.
 test "a reply has the names and the nulls that a dashboard is told to expect" {
   with_server(() => {
-    for request in ["power off", "advance 43200", "power on", "advance 60"] { _ = ask(request) }
+    ask_all(["power off", "advance 43200", "power on", "advance 60"])
     pieces = [
       `{"status":{"seconds":43260,"has_power":true,`,
       `"alarms":["on_reserve","low_tank_pressure","weak_gas","bank_a_empty"],`,
@@ -138,11 +166,7 @@ test "a day without power empties both banks, and a delivery brings the wards ba
 
 test "a bank that reads 0 litres is flagged, even with a trace of gas left in it" {
   with_server(() => {
-    // This leaves a sixtieth of a litre in bank b.
-    for request in ["power off", "demand 10000", "advance 1490", "demand 3799", "advance 1"] {
-      _ = ask(request)
-    }
-
+    leave_trace_in_bank_b()
     seen = ask("demand 0")
     expect (seen.reserve.b.litres, seen.reserve.b.is_flagged_empty) == (0, true)
     expect seen.alarms
@@ -157,7 +181,7 @@ test "a bank that reads 0 litres is flagged, even with a trace of gas left in it
 
 test "a bank that reads 0 litres shows no purity, though the wards still get its trace" {
   with_server(() => {
-    for request in ["demand 1017", "power off"] { _ = ask(request) }
+    ask_all(["demand 1017", "power off"])
     low = ask("advance 7574").reserve.a
     expect low.litres == 17 and low.purity_percent == 99.5
 
@@ -174,7 +198,7 @@ test "a bank that reads 0 litres shows no purity, though the wards still get its
 
 test "the hours in the reply to a surge are really there" {
   with_server(() => {
-    for request in ["power off", "advance 3600"] { _ = ask(request) }
+    ask_all(["power off", "advance 3600"])
     hours = ask("demand {each(201, 777, 10_000)}").reserve.hours else panic("there's a demand")
     expect ask("advance {36 * hours.units}").total_litres.unmet == 0
     expect ask("advance 36").alarms.has(:low_ward_pressure)
@@ -183,7 +207,7 @@ test "the hours in the reply to a surge are really there" {
 
 test "replace fills the bank that it names, and leaves the other flagged" {
   with_server(() => {
-    for request in ["power off", "demand 10000", "advance 1800"] { _ = ask(request) }
+    ask_all(["power off", "demand 10000", "advance 1800"])
     (name, litres, flags) =
       each(("a", (120_000, 0), (false, true)), ("b", (0, 120_000), (true, false)))
     banks = ask("replace {name}").reserve
@@ -194,7 +218,7 @@ test "replace fills the bank that it names, and leaves the other flagged" {
 
 test "the compressor refills an emptied bank in quiet hours" {
   with_server(() => {
-    for request in ["power off", "advance 43200", "power on", "demand 450"] { _ = ask(request) }
+    ask_all(["power off", "advance 43200", "power on", "demand 450"])
     busy = ask("advance 14400")
     expect busy.compressor.state == :wards_busy and busy.reserve.a.litres == 0
 
@@ -210,7 +234,7 @@ test "the compressor refills an emptied bank in quiet hours" {
 
 // Starts again at this demand, cuts the power for an hour, and returns the status as the cut ends.
 fn cut_power_for_an_hour(demand: Int) -> Status {
-  for request in ["reset", "demand {demand}", "power off"] { _ = ask(request) }
+  ask_all(["reset", "demand {demand}", "power off"])
   drained = ask("advance 3600")
   _ = ask("power on")
   drained
@@ -289,7 +313,7 @@ test "the tank's alarm is listed just while it reads under 500 kPa" {
 
 test "with all the gas gone, the tank's alarm comes between the reserve's and the power's" {
   with_server(() => {
-    for request in ["demand 10000", "power off"] { _ = ask(request) }
+    ask_all(["demand 10000", "power off"])
     expect ask("advance 1600").alarms == [
       :low_ward_pressure,
       :reserve_low,
@@ -303,7 +327,7 @@ test "with all the gas gone, the tank's alarm comes between the reserve's and th
 
 test "the reserve stays low with the cylinders all but empty, even with no demand" {
   with_server(() => {
-    for request in ["demand 10000", "power off", "advance 1490", "demand 0"] { _ = ask(request) }
+    ask_all(["demand 10000", "power off", "advance 1490", "demand 0"])
     seen = ask("advance 1")
     expect (seen.reserve.a.litres, seen.reserve.b.litres) == (0, 63) and seen.reserve.hours is none
     expect seen.alarms == [:reserve_low, :low_tank_pressure, :power_off, :bank_a_empty]
@@ -313,10 +337,7 @@ test "the reserve stays low with the cylinders all but empty, even with no deman
 
 test "the reserve is low under 12000 litres, however many hours that is" {
   with_server(() => {
-    for request in ["demand 10000", "power off", "advance 1418", "demand 3800", "advance 1"] {
-      _ = ask(request)
-    }
-
+    ask_all(["demand 10000", "power off", "advance 1418", "demand 3800", "advance 1"])
     at_limit = ask("demand 1")
     expect (at_limit.reserve.a.litres, at_limit.reserve.b.litres) == (0, 12_000)
     expect at_limit.reserve.hours == 200 and not at_limit.alarms.has(:reserve_low)
@@ -330,11 +351,8 @@ test "the reserve is low under 12000 litres, however many hours that is" {
 test "the reserve's 12000 litres go by the two readings, and not by what they round off" {
   with_server(() => {
     // This empties the tank, and leaves 6000.5 litres in bank a and 5999.5 in bank b.
-    for request in ["power off", "advance 2519", "demand 9970", "advance 1", "demand 10000"] {
-      _ = ask(request)
-    }
-
-    for request in ["advance 683", "duty b", "advance 684", "demand 30"] { _ = ask(request) }
+    ask_all(["power off", "advance 2519", "demand 9970", "advance 1", "demand 10000"])
+    ask_all(["advance 683", "duty b", "advance 684", "demand 30"])
     seen = ask("advance 1")
     expect (seen.reserve.a.litres, seen.reserve.b.litres) == (6000, 5999)
     expect seen.reserve.hours == 6.66 and seen.alarms.first() == :reserve_low
@@ -351,7 +369,7 @@ test "the totals show what happened between two polls" {
     expect cut.total_litres
       == Totals { made: 0, vented: 0, filled: 0, delivered: 248_396, unmet: 39_603 }
 
-    for request in ["demand 0", "power on"] { _ = ask(request) }
+    ask_all(["demand 0", "power on"])
     refilled = ask("advance 172800")
     expect refilled.alarms.is_empty()
     Totals { made, vented, filled, .. } = refilled.total_litres
@@ -372,14 +390,10 @@ test "the plant runs on while nobody calls, at the speed that was chosen" {
 }
 
 // Suspends a server at the top speed, where it misses a simulated week every 7 seconds.
-fn after_stall(length: Duration, scenario: fn(scenarios.HostProcess)) {
+fn after_stall(length: Duration, scenario: fn(HostProcess)) {
   with_server(() => {
-    process = scenarios.start_command("--port 8091 --speed 86400")
-    udp_connect_to("ann", 8091)
-    wait(100ms)
-    process.signal(:stop)
-    wait(length)
-    process.signal(:cont)
+    process = start_second_server(speed: 86_400)
+    stall(process, length)
     scenario(process)
   })
 }
@@ -429,7 +443,7 @@ test "a reset starts the same day again" {
   with_server(() => {
     fresh = ask("status")
     first = ask("advance 1000")
-    for request in ["demand 900", "power off", "advance 86400"] { _ = ask(request) }
+    ask_all(["demand 900", "power off", "advance 86400"])
     expect ask("reset") == fresh
     expect ask("advance 1000") == first
   })
@@ -482,15 +496,11 @@ test "only the same change, from the same caller and within a minute, is a repea
 }
 
 test "a stall counts toward the minute for which a change is remembered" {
-  (stall, seconds) = each((58s, 60), (61s, 120))
+  (length, seconds) = each((58s, 60), (61s, 120))
   with_server(() => {
-    process = scenarios.start_command("--port 8091 --speed 0")
-    udp_connect_to("ann", 8091)
-    wait(100ms)
+    process = start_second_server(speed: 0)
     _ = ask("#k advance 60")
-    process.signal(:stop)
-    wait(stall)
-    process.signal(:cont)
+    stall(process, length)
     expect ask("#k advance 60").seconds == seconds
   })
 }
@@ -503,7 +513,7 @@ test "a request is obeyed after white space, or after an id that's a #" {
 
 test "a late copy of a change isn't made after a reset, and nor is a copy of the reset" {
   with_server(() => {
-    for request in ["#1 power off", "#2 reset", "advance 5", "#1 power off"] { _ = ask(request) }
+    ask_all(["#1 power off", "#2 reset", "advance 5", "#1 power off"])
     expect ask("status").has_power
     _ = ask("#2 reset")
     expect ask("status").seconds == 5
@@ -696,7 +706,7 @@ test "a booking is made while nobody calls" {
 
 test "the timetable lists each booking, and when it will next be made" {
   with_server(() => {
-    for request in ["at 60 demand 700", "daily 0:01 demand 300"] { _ = book(request) }
+    book_all(["at 60 demand 700", "daily 0:01 demand 300"])
     expect ask("advance 60").wards.demand_lpm == 300
     reply = json.decode<Reply>(send("at 60 power off"))
     expect reply.booked == 3 and reply.status?.has_power == false
@@ -722,7 +732,7 @@ test "a listing carries its id, and is never a repeat" {
 
 test "a delivery is booked once, and adds nothing to the hours before it comes" {
   with_server(() => {
-    for request in ["demand 1000", "power off"] { _ = ask(request) }
+    ask_all(["demand 1000", "power off"])
     expect ask("advance 9000").reserve.a.is_flagged_empty
     first = send("#d after 1:00 replace a")
     reply = json.decode<Reply>(first)
@@ -788,7 +798,7 @@ test "a late copy of a cancel doesn't remove a newer booking" {
   })
 }
 
-const bad_day: List<Text> = [
+const bad_day: [Str] = [
   "daily 7:00 demand 450",
   "daily 22:00 demand 150",
   "at 9:00 power off",
@@ -798,7 +808,7 @@ const bad_day: List<Text> = [
 test "a rewind plays the same day again" {
   with_server(() => {
     fresh = ask("reset")
-    for request in bad_day { _ = book(request) }
+    book_all(bad_day)
     first = ask("advance 86400")
     expect first.wards.demand_lpm == 150 and first.compressor.state == :filling
     expect (first.reserve.a.litres, first.reserve.b.litres) == (12_000, 85_007)
@@ -821,7 +831,7 @@ test "a rewind keeps the timetable and its numbers, and a reset doesn't" {
     reply = json.decode<Reply>(send("daily 0:00 demand 400"))
     expect reply.booked == 2 and reply.status?.wards.demand_lpm == 400
 
-    for request in ["cancel 1", "demand 250"] { _ = ask(request) }
+    ask_all(["cancel 1", "demand 250"])
     seen = ask("advance 200")
     expect seen.has_power and seen.wards.demand_lpm == 250
 
@@ -848,7 +858,7 @@ test "a rewind keeps the timetable and its numbers, and a reset doesn't" {
 
 test "a late copy of a rewind doesn't start the day again" {
   with_server(() => {
-    for request in ["#1 rewind", "advance 5", "#1 rewind"] { _ = ask(request) }
+    ask_all(["#1 rewind", "advance 5", "#1 rewind"])
     expect ask("status").seconds == 5
   })
 }
@@ -884,14 +894,10 @@ test "a bad request about the timetable says what's wrong, and uses no number" {
 
 test "a day that's played through a stall is the same as one that's advanced" {
   with_server(() => {
-    process = scenarios.start_command("--port 8091 --speed 20000")
-    udp_connect_to("bob", 8091)
-    wait(100ms)
+    process = start_second_server(speed: 20_000, caller: "bob")
     for request in bad_day { expect book(request) == book(request, caller: "bob") }
     _ = ask("rewind", caller: "bob")
-    process.signal(:stop)
-    wait(3s)
-    process.signal(:cont)
+    stall(process, 3s)
     seen = ask("status", caller: "bob")
     expect seen.seconds >= 60_000 and ask("advance {seen.seconds}") == seen
   })
@@ -899,15 +905,11 @@ test "a day that's played through a stall is the same as one that's advanced" {
 
 test "a cancel that comes after a stall doesn't stop a change that fell due in it" {
   with_server(() => {
-    process = scenarios.start_command("--port 8091 --speed 86400")
-    udp_connect_to("ann", 8091)
-    wait(100ms)
+    process = start_second_server(speed: 86_400)
 
     // A stall is made up a week at a time, and this is in the second week.
     _ = book("at 240:00 demand 0")
-    process.signal(:stop)
-    wait(15s)
-    process.signal(:cont)
+    stall(process, 15s)
     expect ask("cancel 1").total_litres.delivered == 240 * 60 * 200
   })
 }
@@ -931,7 +933,7 @@ test "a bad day can begin on bank b, and a reset puts bank a back on duty" {
 
 test "the wards see no gap at a changeover by hand, and the new standby bank is filled first" {
   with_server(() => {
-    for request in ["demand 1000", "power off"] { _ = ask(request) }
+    ask_all(["demand 1000", "power off"])
     before = ask("advance 3600")
     expect (before.reserve.duty, before.reserve.a.litres) == (:a, 68_396)
     expect before.reserve.hours == 3.13
@@ -943,7 +945,7 @@ test "the wards see no gap at a changeover by hand, and the new standby bank is 
     later = ask("advance 1799")
     expect later.reserve.b.litres == 90_000 and later.total_litres.unmet == 0
 
-    for request in ["demand 200", "power on"] { _ = ask(request) }
+    ask_all(["demand 200", "power on"])
     filling = ask("advance 7200")
     expect filling.compressor.state == :filling
     expect (filling.reserve.a.litres, filling.reserve.b.litres) == (77_791, 89_389)
@@ -955,7 +957,7 @@ test "the wards see no gap at a changeover by hand, and the new standby bank is 
 
 test "the reserve changes over from a chosen bank, and doesn't go back once it's full again" {
   with_server(() => {
-    for request in ["duty b", "demand 1000", "power off"] { _ = ask(request) }
+    ask_all(["duty b", "demand 1000", "power off"])
     drained = ask("advance 9000").reserve
     expect drained.b.is_flagged_empty and drained.duty == :a and drained.a.litres == 98_396
 
@@ -993,7 +995,7 @@ test "a bad choice of bank says what duty takes, and changes nothing" {
 
 test "an empty bank isn't put on duty, even by a repeat that comes once it's full" {
   with_server(() => {
-    for request in ["demand 1000", "power off"] { _ = ask(request) }
+    ask_all(["demand 1000", "power off"])
     before = ask("advance {each(9000, 86_400)}")
     first = refusal("#x duty a")
     expect first.contains("empty") and ask("status") == before
@@ -1007,12 +1009,8 @@ test "an empty bank isn't put on duty, even by a repeat that comes once it's ful
 
 test "a bank that's taken off duty with just a trace isn't put back, by hand or by itself" {
   with_server(() => {
-    // This leaves a sixtieth of a litre in bank b.
-    for request in ["power off", "demand 10000", "advance 1490", "demand 3799", "advance 1"] {
-      _ = ask(request)
-    }
-
-    for request in ["replace a", "duty a", "demand 10000"] { _ = ask(request) }
+    leave_trace_in_bank_b()
+    ask_all(["replace a", "duty a", "demand 10000"])
     expect refusal("duty b").contains("empty")
     expect ask("advance 720").total_litres.unmet == 0
     last = ask("advance 1")
@@ -1046,12 +1044,12 @@ test "the banks are rotated on a timetable" {
 
 test "a booked choice of an empty bank does nothing, and doesn't wait for gas" {
   with_server(() => {
-    for request in ["demand 1000", "power off", "advance 9000", "demand 0"] { _ = ask(request) }
+    ask_all(["demand 1000", "power off", "advance 9000", "demand 0"])
     before = ask("status")
     expect book("after 0 duty a") == 1 and ask("status") == before
 
     // The delivery comes in the same second, but has a later number.
-    for request in ["daily 3:00 duty a", "at 3:00 replace a"] { _ = book(request) }
+    book_all(["daily 3:00 duty a", "at 3:00 replace a"])
     delivered = ask("advance 1800").reserve
     expect delivered.duty == :b and delivered.a.litres == 120_000
     expect listed().map(booking => booking.next) == [none, 97_200, none]
@@ -1062,10 +1060,7 @@ test "a booked choice of an empty bank does nothing, and doesn't wait for gas" {
 
 test "a booked changeover that found its bank empty is listed as skipped" {
   with_server(() => {
-    for request in ["demand 1000", "power off", "at 9000 duty a", "at 9000 replace a"] {
-      _ = ask(request)
-    }
-
+    ask_all(["demand 1000", "power off", "at 9000 duty a", "at 9000 replace a"])
     _ = ask("advance 8999")
     expect skips() == [0, 0]
     banks = ask("advance 1").reserve
@@ -1082,12 +1077,7 @@ test "a booked changeover that found its bank empty is listed as skipped" {
 
 test "each skip since the last rewind is counted, but naming the bank on duty isn't one" {
   with_server(() => {
-    for request in [
-      "at 0 demand 1000", "at 0 power off", "daily 3:00 duty a", "daily 5:00 duty b",
-    ] {
-      _ = book(request)
-    }
-
+    book_all(["at 0 demand 1000", "at 0 power off", "daily 3:00 duty a", "daily 5:00 duty b"])
     banks = ask("advance 172800").reserve
     expect (banks.duty, banks.a.litres, banks.b.litres) == (:b, 0, 0)
     expect skips() == [0, 0, 2, 0]
@@ -1107,17 +1097,11 @@ test "each skip since the last rewind is counted, but naming the bank on duty is
 
 test "each skip in a stall is counted once" {
   with_server(() => {
-    process = scenarios.start_command("--port 8091 --speed 86400")
-    udp_connect_to("ann", 8091)
-    wait(100ms)
-    for request in ["daily 0 demand 1000", "daily 0 power off", "daily 3:00 duty a", "rewind"] {
-      _ = ask(request)
-    }
+    process = start_second_server(speed: 86_400)
+    ask_all(["daily 0 demand 1000", "daily 0 power off", "daily 3:00 duty a", "rewind"])
 
     // A stall is made up a week at a time, and this one ends in the third week.
-    process.signal(:stop)
-    wait(15s)
-    process.signal(:cont)
+    stall(process, 15s)
     booking = json.parse(send("timetable")).at("timetable").item(2)
     days = (booking.at("next").int() - 10_800) / 86_400
     expect days >= 15 and booking.at("skipped").int() == days

@@ -3,10 +3,14 @@
 import net { fake_sender }
 import ./reserve { Side }
 
+// Returns the reply. Every request comes from the same caller.
+fn Server.send(edit self, request: Str, now: MonotonicTime) -> Text {
+  @reply_to(fake_sender([127, 0, 0, 1], 5000), request, now) else panic("that's a request")
+}
+
 // Returns the simulated time in the reply.
 fn Server.ask(edit self, request: Str, now: MonotonicTime) -> Int {
-  line = @reply_to(fake_sender([127, 0, 0, 1], 5000), request, now) else panic("that's a request")
-  json.parse(line).at("status").at("seconds").int()
+  json.parse(@send(request, now)).at("status").at("seconds").int()
 }
 
 fn Server.send_changes(edit self, count: Int, now: MonotonicTime) {
@@ -26,7 +30,7 @@ test "repeats of older changes don't push out one that's still within its minute
 test "a request with an empty id isn't remembered" {
   now = Clock.monotonic()
   var server = Server.new(0, now)
-  _ = server.reply_to(fake_sender([127, 0, 0, 1], 5000), "# power off", now)
+  _ = server.send("# power off", now)
   expect server.replies.size() == 0
 }
 
@@ -43,7 +47,7 @@ test "a change that's made again after its minute is remembered as the newest" {
 test "a poll isn't remembered" {
   now = Clock.monotonic()
   var server = Server.new(0, now)
-  _ = server.reply_to(fake_sender([127, 0, 0, 1], 5000), each("#1 status", "#1 timetable"), now)
+  _ = server.send(each("#1 status", "#1 timetable"), now)
   expect server.replies.size() == 0
 }
 
@@ -182,17 +186,15 @@ fn Reminder.listed(self) -> ListedBooking {
 }
 
 fn expect_same_as_by_hand(steps: [Step]) {
-  sender = fake_sender([127, 0, 0, 1], 5000)
   var clock = Clock.monotonic(), server = Server.new(1, clock), officer = Officer {}
   for step in steps {
     request = officer.follow(step, edit clock)
     officer.send_due()
     expect server.catch_up(clock)
-    _ = server.reply_to(sender, request, clock)
+    _ = server.send(request, clock)
     expect server.simulation.plant == officer.plant
 
-    line = server.reply_to(sender, "timetable", clock) else panic("that's a request")
-    expect json.decode<Reply>(line).timetable
+    expect json.decode<Reply>(server.send("timetable", clock)).timetable
       == officer.reminders.map(reminder => reminder.listed())
   }
 }
