@@ -1,82 +1,25 @@
 // These tests run the real main on a simulated network and clock.
 import json
 import tasks
-import server/scenarios { HostProcess, checkpoint, send_sigterm, udp_connect_to, wait, write_bytes }
+import server/scenarios { HostProcess, checkpoint, send_sigterm, udp_connect_to, wait }
 import ./listing { ListedBooking }
 import ./server { Reply }
 import ./status { ReserveStatus, Status, Totals }
+import ./scenes/helpers {
+  ask, ask_all, bad_day, book, book_all, callers, is_marked, leave_trace_in_bank_b, listed, marked,
+  refusal, send, stall, start_second_server, with_server, with_speed,
+}
 
 with scenarios
 
-const callers: List<Text> = ["ann", "bob", "cat"]
-
-fn with_server(scenario: fn()) { with_speed("0", scenario) }
-
-fn with_speed(speed: Str, scenario: fn()) {
-  scenarios.run(main, settings: ["--port", "8090", "--speed", speed], () => {
-    for caller in callers { udp_connect_to(caller, 8090) }
-    scenario()
-  })
-}
-
-// Starts a server that can be suspended, and has this caller talk to it from now on.
-fn start_second_server(speed: Int, caller: Str = "ann") -> HostProcess {
-  process = scenarios.start_command("--port 8091 --speed {speed}")
-  udp_connect_to(caller, 8091)
-  wait(100ms)
-  process
-}
-
-// Suspends the server for this long, and then resumes it.
-fn stall(process: HostProcess, length: Duration) {
-  process.signal(:stop)
-  wait(length)
-  process.signal(:cont)
-}
-
-// Sends a datagram, and returns the reply, which is empty if none came.
-fn send(datagram: [u8], caller: Str = "ann") -> Text {
-  write_bytes(caller, datagram, 100ms).bytes().utf8_lossy()
-}
-
-fn ask(request: Str, caller: Str = "ann") -> Status {
-  json.decode<Reply>(send(request, caller)).status else panic("the request was refused")
-}
-
-fn ask_all(requests: [Str]) {
-  for request in requests { _ = ask(request) }
-}
-
-// Returns the booking's number.
-fn book(request: Str, caller: Str = "ann") -> Int {
-  json.decode<Reply>(send(request, caller)).booked else panic("nothing was booked")
-}
-
-fn book_all(requests: [Str]) {
-  for request in requests { _ = book(request) }
-}
-
-fn listed(request: Str = "timetable") -> List<ListedBooking> {
-  json.decode<Reply>(send(request)).timetable else panic("nothing was listed")
+// Only this file can name main, so every scene starts the server through here.
+pub fn with_options(options: [Str], scenario: fn()) {
+  scenarios.run(main, settings: options, scenario)
 }
 
 // Returns each booking's `skipped`.
 fn skips() -> List<Int> {
   json.parse(send("timetable")).at("timetable").items().map(booking => booking.at("skipped").int())
-}
-
-fn refusal(request: Str) -> Text {
-  json.decode<Reply>(send(request)).error else panic("the request wasn't refused")
-}
-
-// Returns what a repeat should get, if this was the first reply.
-fn marked(first: Str) -> Text { first.trim_suffix("}\n") + `,"is_repeat":true}` + "\n" }
-
-fn is_marked(reply: Str) -> Bool { reply.contains("is_repeat") }
-
-// From a fresh plant, this uses up bank a and leaves a sixtieth of a litre in bank b.
-fn leave_trace_in_bank_b() {
-  ask_all(["power off", "demand 10000", "advance 1490", "demand 3799", "advance 1"])
 }
 
 test "one caller sees what another has changed" {
@@ -423,7 +366,7 @@ test "a signal to stop doesn't wait for a long stall to be made up" {
 }
 
 test "with no speed given, the plant keeps real time" {
-  scenarios.run(main, settings: ["--port", "8090"], () => {
+  with_options(["--port", "8090"], () => {
     udp_connect_to("ann", 8090)
     wait(100s)
     expect ask("status").seconds == 100
@@ -797,13 +740,6 @@ test "a late copy of a cancel doesn't remove a newer booking" {
     expect send(request) == marked(first) and listed().size == 1
   })
 }
-
-const bad_day: [Str] = [
-  "daily 7:00 demand 450",
-  "daily 22:00 demand 150",
-  "at 9:00 power off",
-  "at 15:00 power on",
-]
 
 test "a rewind plays the same day again" {
   with_server(() => {
