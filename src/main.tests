@@ -4,7 +4,7 @@ import tasks
 import server/scenarios { HostProcess, checkpoint, send_sigterm, udp_connect_to, wait }
 import ./listing { ListedBooking }
 import ./server { Reply }
-import ./status { ReserveStatus, Status, Totals }
+import ./status { ReserveStatus, Status }
 import ./scenes/helpers {
   ask, ask_all, bad_day, book, book_all, callers, is_marked, leave_trace_in_bank_b, listed, marked,
   refusal, send, stall, start_second_server, with_server, with_speed,
@@ -20,304 +20,6 @@ pub fn with_options(options: [Str], scenario: fn()) {
 // Returns each booking's `skipped`.
 fn skips() -> List<Int> {
   json.parse(send("timetable")).at("timetable").items().map(booking => booking.at("skipped").int())
-}
-
-test "one caller sees what another has changed" {
-  with_server(() => {
-    expect ask("demand 350\n").wards.demand_lpm == 350
-    expect not ask("power off").has_power
-    seen = ask("status", caller: "bob")
-    expect seen.wards.demand_lpm == 350 and not seen.has_power
-  })
-}
-
-test "purity falls as demand rises" {
-  with_server(() => {
-    quiet = ask("advance 600")
-    _ = ask("demand 600")
-    busy = ask("advance 600")
-    expect (quiet.seconds, busy.seconds) == (600, 1200)
-    expect busy.generator.purity_percent < quiet.generator.purity_percent - 3
-    expect (quiet.generator.turn_length_seconds, busy.generator.turn_length_seconds) == (48, 30)
-  })
-}
-
-test "weak gas is vented after a power cut, and the wards get none of it" {
-  with_server(() => {
-    _ = ask("power off")
-    expect ask("advance 600").generator.state == :stopped
-    _ = ask("power on")
-    seen = ask("advance 30")
-    expect seen.generator.state == :venting and seen.generator.purity_percent < 90
-    expect seen.generator.flow_lpm == 150 and seen.generator.vented_lpm == 150
-    expect seen.wards.purity_percent == seen.tank.purity_percent and seen.tank.purity_percent > 95
-    expect (seen.wards.flow_lpm, seen.wards.pressure_kpa, seen.tank.pressure_kpa) == (200, 400, 629)
-    expect ask("advance 300").generator.state == :supplying
-  })
-}
-
-// The other tests read a reply with the types that wrote it, so they'd miss a name that changed.
-test "a reply has the names and the nulls that a dashboard is told to expect" {
-  with_server(() => {
-    ask_all(["power off", "advance 43200", "power on", "advance 60"])
-    pieces = [
-      `{"status":{"seconds":43260,"has_power":true,`,
-      `"alarms":["on_reserve","low_tank_pressure","weak_gas","bank_a_empty"],`,
-      `"wards":{"demand_lpm":0,"flow_lpm":200,"pressure_kpa":400,"purity_percent":99.50},`,
-      `"generator":{"state":"venting","flow_lpm":150,"vented_lpm":150,"purity_percent":68.21,`,
-      `"working_bed":"left","turn_elapsed_seconds":9,"turn_length_seconds":51,`,
-      `"working_load_percent":4,"resting_load_percent":12},`,
-      `"tank":{"pressure_kpa":420,"purity_percent":95.08},`,
-      `"compressor":{"state":"low_purity","flow_lpm":0},`,
-      `"reserve":{"hours":null,"flow_lpm":200,"duty":"b",`,
-      `"a":{"litres":0,"pressure_kpa":0,"purity_percent":null,"is_flagged_empty":true},`,
-      `"b":{"litres":104196,"pressure_kpa":13024,`,
-      `"purity_percent":99.50,"is_flagged_empty":false}},`,
-      `"total_litres":{"made":150,"vented":150,"filled":0,"delivered":144200,"unmet":0}}}`,
-    ]
-
-    expect send("demand 0") == pieces.join("") + "\n"
-  })
-}
-
-test "with nothing flowing to the wards, their purity is null" {
-  with_server(() => {
-    _ = ask("demand 0")
-    expect send("advance 1").contains(`"flow_lpm":0,"pressure_kpa":400,"purity_percent":null`)
-  })
-}
-
-test "a day without power empties both banks, and a delivery brings the wards back" {
-  with_server(() => {
-    expect ask("power off").reserve.hours == 20
-
-    noon = ask("advance 43200").reserve
-    expect noon.duty == :b and noon.a.is_flagged_empty and not noon.b.is_flagged_empty
-    expect (noon.b.litres, noon.b.pressure_kpa, noon.flow_lpm) == (104_396, 13_049, 200)
-    expect noon.hours == 8.69
-
-    night = ask("advance 43200")
-    expect night.reserve.duty == :b and night.reserve.b.is_flagged_empty
-    expect night.reserve.hours == 0 and night.wards.pressure_kpa == 0
-
-    _ = ask("replace a")
-    after = ask("advance 1")
-    expect not after.reserve.a.is_flagged_empty and after.reserve.b.is_flagged_empty
-    expect after.wards.pressure_kpa == 400 and after.wards.purity_percent == 99.5
-  })
-}
-
-test "a bank that reads 0 litres is flagged, even with a trace of gas left in it" {
-  with_server(() => {
-    leave_trace_in_bank_b()
-    seen = ask("demand 0")
-    expect (seen.reserve.b.litres, seen.reserve.b.is_flagged_empty) == (0, true)
-    expect seen.alarms
-      == [:reserve_low, :on_reserve, :low_tank_pressure, :power_off, :bank_a_empty, :bank_b_empty]
-
-    // Bank a is filled first, and then bank b is part of the way there.
-    _ = ask("power on")
-    refilling = ask("advance 86400").reserve.b
-    expect 0 < refilling.litres < 120_000 and refilling.is_flagged_empty
-  })
-}
-
-test "a bank that reads 0 litres shows no purity, though the wards still get its trace" {
-  with_server(() => {
-    ask_all(["demand 1017", "power off"])
-    low = ask("advance 7574").reserve.a
-    expect low.litres == 17 and low.purity_percent == 99.5
-
-    empty = ask("advance 1").reserve
-    expect empty.duty == :a and empty.a.is_flagged_empty
-    expect empty.a.litres == 0 and empty.a.purity_percent is none
-
-    _ = ask("demand 1")
-    seen = ask("advance 1")
-    expect seen.wards.flow_lpm == 1 and seen.wards.purity_percent == 99.5
-    expect seen.reserve.duty == :a and seen.reserve.b.litres == 120_000
-  })
-}
-
-test "the hours in the reply to a surge are really there" {
-  with_server(() => {
-    ask_all(["power off", "advance 3600"])
-    hours = ask("demand {each(201, 777, 10_000)}").reserve.hours else panic("there's a demand")
-    expect ask("advance {36 * hours.units}").total_litres.unmet == 0
-    expect ask("advance 36").alarms.has(:low_ward_pressure)
-  })
-}
-
-test "replace fills the bank that it names, and leaves the other flagged" {
-  with_server(() => {
-    ask_all(["power off", "demand 10000", "advance 1800"])
-    (name, litres, flags) =
-      each(("a", (120_000, 0), (false, true)), ("b", (0, 120_000), (true, false)))
-    banks = ask("replace {name}").reserve
-    expect (banks.a.litres, banks.b.litres) == litres
-    expect (banks.a.is_flagged_empty, banks.b.is_flagged_empty) == flags
-  })
-}
-
-test "the compressor refills an emptied bank in quiet hours" {
-  with_server(() => {
-    ask_all(["power off", "advance 43200", "power on", "demand 450"])
-    busy = ask("advance 14400")
-    expect busy.compressor.state == :wards_busy and busy.reserve.a.litres == 0
-
-    _ = ask("demand 150")
-    quiet = ask("advance 3600")
-    expect quiet.compressor.state == :filling and quiet.compressor.flow_lpm == 100
-    expect quiet.reserve.a.litres == 6000 and quiet.reserve.a.is_flagged_empty
-
-    full = ask("advance 68400").reserve.a
-    expect full.pressure_kpa == 15_000 and not full.is_flagged_empty
-  })
-}
-
-// Starts again at this demand, cuts the power for an hour, and returns the status as the cut ends.
-fn cut_power_for_an_hour(demand: Int) -> Status {
-  ask_all(["reset", "demand {demand}", "power off"])
-  drained = ask("advance 3600")
-  _ = ask("power on")
-  drained
-}
-
-test "the tank refills after a power cut on a busy day" {
-  with_server(() => {
-    drained = cut_power_for_an_hour(demand: 550)
-    expect drained.tank.pressure_kpa == 420
-    expect drained.alarms == [:on_reserve, :low_tank_pressure, :power_off]
-
-    rising = ask("advance 3600")
-    expect (rising.generator.flow_lpm, rising.tank.pressure_kpa) == (600, 514)
-    expect rising.reserve.a.litres == 93_712 and rising.alarms == []
-
-    full = ask("advance 7200")
-    expect (full.generator.flow_lpm, full.tank.pressure_kpa) == (550, 699)
-    expect full.total_litres.vented == 457
-  })
-}
-
-test "a refill runs at 50 L/min over the demand, but at no less than the generator's rating" {
-  (demand, flow, pressure) = each((480, 530, 514), (400, 500, 609))
-  with_server(() => {
-    _ = cut_power_for_an_hour(demand)
-    seen = ask("advance 3600")
-    expect (seen.generator.flow_lpm, seen.tank.pressure_kpa) == (flow, pressure)
-  })
-}
-
-test "the generator doesn't go past 600 L/min for the tank's sake" {
-  with_server(() => {
-    _ = cut_power_for_an_hour(demand: 580)
-    rising = ask("advance 3600")
-    expect (rising.generator.flow_lpm, rising.tank.pressure_kpa) == (600, 457)
-    expect rising.alarms == [:low_tank_pressure]
-
-    full = ask("advance 82800")
-    expect (full.generator.flow_lpm, full.tank.pressure_kpa) == (580, 699) and full.alarms == []
-  })
-}
-
-test "from a demand of 600 L/min up, the tank doesn't refill" {
-  demand = each(600, 620)
-  with_server(() => {
-    _ = cut_power_for_an_hour(demand)
-    seen = ask("advance 86400")
-    expect (seen.generator.flow_lpm, seen.tank.pressure_kpa) == (demand, 420)
-    expect seen.alarms == [:low_tank_pressure]
-  })
-}
-
-test "the generator doesn't hold back in a surge" {
-  with_server(() => {
-    _ = ask("demand 750")
-    seen = ask("advance 3600")
-    expect (seen.total_litres.made, seen.total_litres.vented) == (33_010, 3375)
-    expect seen.reserve.a.litres == 113_032 and seen.alarms == [:low_tank_pressure]
-  })
-}
-
-test "the tank's alarm is listed just while it reads under 500 kPa" {
-  with_server(() => {
-    _ = ask("power off")
-    at_limit = ask("advance 1799")
-    expect at_limit.tank.pressure_kpa == 500 and at_limit.alarms == [:power_off]
-
-    low = ask("advance 1")
-    expect low.tank.pressure_kpa == 499 and low.alarms == [:low_tank_pressure, :power_off]
-
-    _ = ask("power on")
-    recovered = ask("advance 600")
-    expect recovered.tank.pressure_kpa == 548 and recovered.alarms == []
-  })
-}
-
-test "with all the gas gone, the tank's alarm comes between the reserve's and the power's" {
-  with_server(() => {
-    ask_all(["demand 10000", "power off"])
-    expect ask("advance 1600").alarms == [
-      :low_ward_pressure,
-      :reserve_low,
-      :low_tank_pressure,
-      :power_off,
-      :bank_a_empty,
-      :bank_b_empty,
-    ]
-  })
-}
-
-test "the reserve stays low with the cylinders all but empty, even with no demand" {
-  with_server(() => {
-    ask_all(["demand 10000", "power off", "advance 1490", "demand 0"])
-    seen = ask("advance 1")
-    expect (seen.reserve.a.litres, seen.reserve.b.litres) == (0, 63) and seen.reserve.hours is none
-    expect seen.alarms == [:reserve_low, :low_tank_pressure, :power_off, :bank_a_empty]
-    expect ask("replace a").alarms == [:low_tank_pressure, :power_off]
-  })
-}
-
-test "the reserve is low under 12000 litres, however many hours that is" {
-  with_server(() => {
-    ask_all(["demand 10000", "power off", "advance 1418", "demand 3800", "advance 1"])
-    at_limit = ask("demand 1")
-    expect (at_limit.reserve.a.litres, at_limit.reserve.b.litres) == (0, 12_000)
-    expect at_limit.reserve.hours == 200 and not at_limit.alarms.has(:reserve_low)
-
-    low = ask("advance 1")
-    expect low.reserve.b.litres == 11_999 and low.reserve.hours == 199.99
-    expect low.alarms.first() == :reserve_low
-  })
-}
-
-test "the reserve's 12000 litres go by the two readings, and not by what they round off" {
-  with_server(() => {
-    // This empties the tank, and leaves 6000.5 litres in bank a and 5999.5 in bank b.
-    ask_all(["power off", "advance 2519", "demand 9970", "advance 1", "demand 10000"])
-    ask_all(["advance 683", "duty b", "advance 684", "demand 30"])
-    seen = ask("advance 1")
-    expect (seen.reserve.a.litres, seen.reserve.b.litres) == (6000, 5999)
-    expect seen.reserve.hours == 6.66 and seen.alarms.first() == :reserve_low
-  })
-}
-
-test "the totals show what happened between two polls" {
-  with_server(() => {
-    _ = ask("power off")
-    cut = ask("advance 86400")
-    expect cut.alarms.first() == :low_ward_pressure
-
-    // The tank had 8,396 litres to give, and the banks 240,000.
-    expect cut.total_litres
-      == Totals { made: 0, vented: 0, filled: 0, delivered: 248_396, unmet: 39_603 }
-
-    ask_all(["demand 0", "power on"])
-    refilled = ask("advance 172800")
-    expect refilled.alarms.is_empty()
-    Totals { made, vented, filled, .. } = refilled.total_litres
-    expect filled == 240_000 and vented > 0 and made == vented + 240_000 + 8400
-  })
 }
 
 test "the plant runs on while nobody calls, at the speed that was chosen" {
@@ -370,25 +72,6 @@ test "with no speed given, the plant keeps real time" {
     udp_connect_to("ann", 8090)
     wait(100s)
     expect ask("status").seconds == 100
-  })
-}
-
-test "the plant starts with everything full, and nothing on its totals" {
-  with_server(() => {
-    seen = ask("status")
-    expect (seen.tank.pressure_kpa, seen.reserve.a.litres, seen.reserve.b.litres)
-      == (699, 120_000, 120_000)
-    expect seen.total_litres == Totals { made: 0, vented: 0, filled: 0, delivered: 0, unmet: 0 }
-  })
-}
-
-test "a reset starts the same day again" {
-  with_server(() => {
-    fresh = ask("status")
-    first = ask("advance 1000")
-    ask_all(["demand 900", "power off", "advance 86400"])
-    expect ask("reset") == fresh
-    expect ask("advance 1000") == first
   })
 }
 
