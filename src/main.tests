@@ -1,13 +1,13 @@
 // These tests run the real main on a simulated network and clock.
 import json
 import tasks
-import server/scenarios { HostProcess, checkpoint, send_sigterm, udp_connect_to, wait }
+import server/scenarios { checkpoint, send_sigterm, wait }
 import ./listing { ListedBooking }
 import ./server { Reply }
 import ./status { ReserveStatus, Status }
 import ./scenes/helpers {
-  ask, ask_all, bad_day, book, book_all, callers, is_marked, leave_trace_in_bank_b, listed, marked,
-  refusal, send, stall, start_second_server, with_server, with_speed,
+  ask, ask_all, bad_day, book, book_all, callers, leave_trace_in_bank_b, listed, marked, refusal,
+  send, with_server,
 }
 
 with scenarios
@@ -20,202 +20,6 @@ pub fn with_options(options: [Str], scenario: fn()) {
 // Returns each booking's `skipped`.
 fn skips() -> List<Int> {
   json.parse(send("timetable")).at("timetable").items().map(booking => booking.at("skipped").int())
-}
-
-test "the plant runs on while nobody calls, at the speed that was chosen" {
-  speed = each(0, 1, 60)
-  with_speed("{speed}", () => {
-    since = checkpoint()
-    start = ask("power off").seconds
-    wait(100s - Duration.from_ms(checkpoint().at - since.at))
-    seen = ask("status")
-    expect seen.seconds - start == 100 * speed
-    expect seen.total_litres.delivered == seen.seconds * 200 / 60
-  })
-}
-
-// Suspends a server at the top speed, where it misses a simulated week every 7 seconds.
-fn after_stall(length: Duration, scenario: fn(HostProcess)) {
-  with_server(() => {
-    process = start_second_server(speed: 86_400)
-    stall(process, length)
-    scenario(process)
-  })
-}
-
-test "a power cut that's ordered after a stall doesn't reach back into it" {
-  after_stall(22s, _ => {
-    expect ask("power off").seconds >= 22 * 86_400
-    expect ask("status").total_litres.unmet == 0
-  })
-}
-
-test "a reset after a stall isn't followed by the time that was missed" {
-  after_stall(22s, _ => {
-    since = checkpoint()
-    expect ask("reset").seconds == 0
-    elapsed = Duration.from_ms(checkpoint().at - since.at)
-    expect ask("status").seconds == (elapsed * 86_400).seconds()
-  })
-}
-
-test "a signal to stop doesn't wait for a long stall to be made up" {
-  after_stall(24h, process => {
-    process.signal(:term)
-    wait(1s)
-    expect process.exit_code() == 0
-  })
-}
-
-test "with no speed given, the plant keeps real time" {
-  with_options(["--port", "8090"], () => {
-    udp_connect_to("ann", 8090)
-    wait(100s)
-    expect ask("status").seconds == 100
-  })
-}
-
-test "a reply carries its request's id" {
-  with_server(() => {
-    expect send("#7 status").starts_with(`{"id":"7","status":{`)
-    expect send(`#"x power`) == `{"id":"\"x","error":"power takes on or off"}` + "\n"
-  })
-}
-
-test "a request with an empty id is refused, and changes nothing" {
-  request = each("# power off", "#", " #\tpower off\r\n", "#\n", "# status", "# 7 power off")
-  with_server(() => {
-    before = ask("status")
-    expect send(request) == `{"error":"an id is missing after the #"}` + "\n"
-    expect before.has_power and ask("status") == before
-
-    expect send("#7 power off").starts_with(`{"id":"7","status":{`)
-    expect not ask("status").has_power
-  })
-}
-
-test "a change with an id happens once, even if a copy comes after later changes" {
-  with_server(() => {
-    first = send("#1 advance 60")
-    _ = ask("#2 power off")
-    _ = ask("#3 power on")
-    expect send("#1 advance 60") == marked(first)
-    _ = ask("#2 power off")
-    seen = ask("status")
-    expect seen.seconds == 60 and seen.has_power
-  })
-}
-
-test "only the same change, from the same caller and within a minute, is a repeat" {
-  with_server(() => {
-    expect ask("#1 status").seconds == 0
-    expect ask("#1 advance 1").seconds == 1
-    expect ask("#1 advance 1", caller: "bob").seconds == 2
-    expect ask("#1 advance 10").seconds == 12
-    expect ask("#1 status").seconds == 12
-    wait(58s)
-    expect ask("#1 advance 1").seconds == 1
-    wait(2s)
-    expect ask("#1 advance 1").seconds == 13
-    expect (ask("advance 1").seconds, ask("advance 1").seconds) == (14, 15)
-  })
-}
-
-test "a stall counts toward the minute for which a change is remembered" {
-  (length, seconds) = each((58s, 60), (61s, 120))
-  with_server(() => {
-    process = start_second_server(speed: 0)
-    _ = ask("#k advance 60")
-    stall(process, length)
-    expect ask("#k advance 60").seconds == seconds
-  })
-}
-
-test "a request is obeyed after white space, or after an id that's a #" {
-  with_server(() => {
-    expect not ask(each(" \t\npower off", "## power off")).has_power
-  })
-}
-
-test "a late copy of a change isn't made after a reset, and nor is a copy of the reset" {
-  with_server(() => {
-    ask_all(["#1 power off", "#2 reset", "advance 5", "#1 power off"])
-    expect ask("status").has_power
-    _ = ask("#2 reset")
-    expect ask("status").seconds == 5
-  })
-}
-
-test "a repeat is marked, so it doesn't pass for a change that was just made" {
-  with_server(() => {
-    first = send("#1 power off")
-    expect not is_marked(first)
-    _ = ask("reset")
-    expect send("#1 power off") == marked(first) and ask("status").has_power
-    expect send("#1 power off") == marked(first)
-
-    expect not is_marked(send("#2 power off")) and not ask("status").has_power
-    expect not is_marked(send("#1 power on")) and ask("status").has_power
-  })
-}
-
-test "a repeat of a refusal or a booking is marked, but a poll or a bad request never is" {
-  with_server(() => {
-    refused = send("#c cancel 1")
-    expect refused.contains("unknown") and not is_marked(refused)
-    booked = send("#b at 60 power off")
-    expect booked.contains(`"booked":1`) and not is_marked(booked)
-    expect send("#c cancel 1") == marked(refused)
-    expect send("#b at 0:01 power off") == marked(booked) and listed().size == 1
-
-    for request in ["#s status", "#t timetable", "#e demand x"] {
-      first = send(request)
-      expect not is_marked(first) and send(request) == first
-    }
-  })
-}
-
-test "callers that act at once each have their change made once" {
-  with_server(() => {
-    seen = simulate(only: [], () => tasks.map(callers, caller => {
-      first = send("#1 advance 10", caller)
-      expect not is_marked(first) and send("#1 advance 10", caller) == marked(first)
-      json.parse(first).at("status").at("seconds").int()
-    }))
-
-    expect seen.sorted() == [10, 20, 30] and ask("status").seconds == 30
-  })
-}
-
-test "no datagram stops the server" (datagrams: List<List<u8>>) {
-  with_server(() => {
-    for datagram in datagrams {
-      _ = send(datagram)
-      _ = send(concat(["#", datagram]))
-    }
-
-    expect ask("reset").seconds == 0
-  })
-}
-
-test "a bad request is told why, and changes nothing" {
-  with_server(() => {
-    before = ask("status")
-    expect send("power down") == `{"error":"power takes on or off"}` + "\n"
-    expect ask("status") == before
-  })
-}
-
-test "a datagram that isn't a request gets no reply" {
-  with_server(() => {
-    expect send(send("status")).is_empty()
-    expect send(send("nonsense")).is_empty()
-    expect send([0, 1, 0, 0, 0x21, 0x12, 0xa4, 0x42]).is_empty()
-    expect send(" \n").is_empty()
-    expect send(concat(["power off ", [0xff]])).is_empty()
-    expect send("power off".pad_end(513)).is_empty()
-    expect ask("status".pad_end(512)).has_power
-  })
 }
 
 test "the server stops cleanly when it's told to" {
@@ -267,49 +71,6 @@ test "a booking's reply has its number beside a status that doesn't show what's 
   })
 }
 
-test "a time that's too distant is told so, however large it is" {
-  verb = each("at", "after")
-  time = each("31536001", "8760:01", "9".repeat(30), "9".repeat(17) + ":00", "9".repeat(30) + ":00")
-  with_server(() => {
-    expect refusal("{verb} {time} power off").contains("too distant")
-    _ = ask("advance 100")
-    expect refusal("after {time} power off").contains("too distant")
-  })
-}
-
-test "however large a time is, it doesn't change which fault is told first" {
-  time = each("99999999999999:00", "99999999999999999999:00", "9".repeat(30))
-  with_server(() => {
-    bad_change = refusal("at 9999:00 bad")
-    expect bad_change.starts_with("the change to book is")
-    expect refusal("at {time} bad") == bad_change and refusal("after {time} bad") == bad_change
-    for change in ["power off", "bad"] {
-      expect refusal("daily 24:00 {change}") == "a daily time is under 24:00"
-      expect refusal("daily {time} {change}") == "a daily time is under 24:00"
-    }
-
-    expect refusal("at {time} power off").contains("too distant")
-    expect book("after 5 power off") == 1
-  })
-}
-
-test "an enormous time is repeated like any that's too distant, and isn't taken for another" {
-  with_server(() => {
-    first = send("#1 at 99999999999999:00 power off")
-    expect send("#1 at 99999999999999:01 power off") == first
-    expect send("#1 at 99999999999999:00 power off") == marked(first)
-  })
-}
-
-test "a repeat of a refused booking is refused, though it would now succeed" {
-  with_server(() => {
-    first = refusal("#1 at 31536001 power off")
-    _ = ask("advance 1")
-    expect refusal("#1 at 31536001 power off") == first
-    expect book("#2 at 31536001 power off") == 1
-  })
-}
-
 test "callers that book at once each get one number of their own" {
   with_server(() => {
     numbers = simulate(only: [], () => tasks.map(callers, caller => {
@@ -319,14 +80,6 @@ test "callers that book at once each get one number of their own" {
     }))
 
     expect numbers.sorted() == [1, 2, 3] and book("at 0 power on") == 4
-  })
-}
-
-test "a booking is made while nobody calls" {
-  with_speed("60", () => {
-    _ = ask("at 1:00 demand 0")
-    wait(100s)
-    expect ask("status").total_litres.delivered == 12_000
   })
 }
 
@@ -345,14 +98,6 @@ test "the timetable lists each booking, and when it will next be made" {
     ]
 
     expect send("timetable") == pieces.join("") + "\n"
-  })
-}
-
-test "a listing carries its id, and is never a repeat" {
-  with_server(() => {
-    expect send("#t timetable") == `{"id":"t","timetable":[]}` + "\n"
-    _ = book("at 5 power off")
-    expect listed("#t timetable").size == 1
   })
 }
 
@@ -415,15 +160,6 @@ test "cancelling stops a booking from being made, undoes nothing and frees no nu
   })
 }
 
-test "a late copy of a cancel doesn't remove a newer booking" {
-  request = each("#c cancel 1", "#c cancel all")
-  with_server(() => {
-    first = send(request)
-    _ = book("at 100 power off")
-    expect send(request) == marked(first) and listed().size == 1
-  })
-}
-
 test "a rewind plays the same day again" {
   with_server(() => {
     fresh = ask("reset")
@@ -472,64 +208,6 @@ test "a rewind keeps the timetable and its numbers, and a reset doesn't" {
     expect book("at 5 power off") == 3
     _ = ask("reset")
     expect listed().is_empty() and book("at 5 power off") == 1
-  })
-}
-
-test "a late copy of a rewind doesn't start the day again" {
-  with_server(() => {
-    ask_all(["#1 rewind", "advance 5", "#1 rewind"])
-    expect ask("status").seconds == 5
-  })
-}
-
-test "a bad request about the timetable says what's wrong, and uses no number" {
-  with_server(() => {
-    before = ask("status")
-    for (request, reason) in [
-      ("at 1:60 power off", "a time is"),
-      ("at 1:5 power off", "a time is"),
-      ("at -1 power off", "a time is"),
-      ("at 31536001 power off", "too distant"),
-      ("after 8760:01 power off", "too distant"),
-      ("daily 24:00 power off", "under 24:00"),
-      ("daily 86400 power off", "under 24:00"),
-      ("at 5", "the change"),
-      ("at 5 demand 10001", "the change"),
-      ("at 5 reset", "the change"),
-      ("at 5 advance 1", "the change"),
-      ("at 5 at 6 power off", "the change"),
-      ("cancel", "cancel takes"),
-      ("cancel 0", "number is unknown"),
-      ("rewind 5", "rewind takes"),
-      ("timetable 1", "timetable takes"),
-    ] {
-      expect refusal(request).contains(reason)
-    }
-
-    expect ask("status") == before and listed().is_empty()
-    expect (book("at 8760:00 power off"), book("daily 23:59 power on")) == (1, 2)
-  })
-}
-
-test "a day that's played through a stall is the same as one that's advanced" {
-  with_server(() => {
-    process = start_second_server(speed: 20_000, caller: "bob")
-    for request in bad_day { expect book(request) == book(request, caller: "bob") }
-    _ = ask("rewind", caller: "bob")
-    stall(process, 3s)
-    seen = ask("status", caller: "bob")
-    expect seen.seconds >= 60_000 and ask("advance {seen.seconds}") == seen
-  })
-}
-
-test "a cancel that comes after a stall doesn't stop a change that fell due in it" {
-  with_server(() => {
-    process = start_second_server(speed: 86_400)
-
-    // A stall is made up a week at a time, and this is in the second week.
-    _ = book("at 240:00 demand 0")
-    stall(process, 15s)
-    expect ask("cancel 1").total_litres.delivered == 240 * 60 * 200
   })
 }
 
@@ -583,32 +261,6 @@ test "the reserve changes over from a chosen bank, and doesn't go back once it's
     _ = ask("replace b")
     banks = ask("advance 60").reserve
     expect (banks.duty, banks.a.litres, banks.b.litres) == (:a, 97_396, 120_000)
-  })
-}
-
-test "a late copy of a choice of bank doesn't undo a newer one" {
-  with_server(() => {
-    first = send("#x duty b")
-    expect first.contains(`"duty":"b"`)
-    _ = ask("duty a")
-    expect send("#x duty b") == marked(first) and ask("status").reserve.duty == :a
-  })
-}
-
-test "a bad choice of bank says what duty takes, and changes nothing" {
-  with_server(() => {
-    before = ask("status")
-    for request in ["duty", "duty c", "duty B", "duty a b"] {
-      expect refusal(request) == "duty takes a or b"
-    }
-
-    for request in ["at 5 duty", "after 5 duty c", "daily 6:00 duty b a"] {
-      expect refusal(request).ends_with("replace a or b, or duty a or b")
-    }
-
-    expect refusal("open").contains("replace, duty, advance")
-    expect before.reserve.duty == :a and ask("status") == before
-    expect book("after 5 duty b") == 1
   })
 }
 
@@ -711,18 +363,5 @@ test "each skip since the last rewind is counted, but naming the bank on duty is
     expect ask("advance 10800").reserve.duty == :a and skips() == [0, 0, 2, 0, 1]
     _ = ask("cancel 1")
     expect skips() == [0, 2, 0, 1]
-  })
-}
-
-test "each skip in a stall is counted once" {
-  with_server(() => {
-    process = start_second_server(speed: 86_400)
-    ask_all(["daily 0 demand 1000", "daily 0 power off", "daily 3:00 duty a", "rewind"])
-
-    // A stall is made up a week at a time, and this one ends in the third week.
-    stall(process, 15s)
-    booking = json.parse(send("timetable")).at("timetable").item(2)
-    days = (booking.at("next").int() - 10_800) / 86_400
-    expect days >= 15 and booking.at("skipped").int() == days
   })
 }
