@@ -116,6 +116,35 @@ fn skips() -> List<Int> {
   json.parse(send("timetable")).at("timetable").items().map(booking => booking.at("skipped").int())
 }
 
+test "a booked changeover is made if a delivery in the same second has the earlier number" {
+  with_server(() => {
+    ask_all(["demand 1000", "power off", "at 9000 replace a", "at 9000 duty a"])
+    banks = ask("advance 9000").reserve
+    expect (banks.duty, banks.a.litres, banks.b.litres) == (:a, 120_000, 98_396)
+    expect skips() == [0, 0]
+
+    later = ask("advance 60").reserve
+    expect (later.a.litres, later.b.litres) == (119_000, 98_396)
+  })
+}
+
+test "a booked changeover to a partly filled bank is made, and the compressor turns to the other" {
+  with_server(() => {
+    ask_all(["power off", "advance 43200", "power on"])
+    before = ask("advance 3600").reserve
+    expect (before.duty, before.a.litres, before.b.litres) == (:b, 3395, 103_785)
+    expect before.a.is_flagged_empty
+
+    _ = book("after 1 duty a")
+    banks = ask("advance 1").reserve
+    expect banks.duty == :a and banks.a.litres == 3396 and banks.a.is_flagged_empty
+    expect skips() == [0]
+
+    later = ask("advance 60").reserve
+    expect (later.a.litres, later.b.litres) == (3396, 103_885)
+  })
+}
+
 test "a booked choice of an empty bank does nothing, and doesn't wait for gas" {
   with_server(() => {
     ask_all(["demand 1000", "power off", "advance 9000", "demand 0"])

@@ -1,7 +1,7 @@
 // The generator's purity, its vent, and how it refills the tank.
 import server/scenarios
 import ../status { Status }
-import ./helpers { ask, ask_all, with_server }
+import ./helpers { ask, ask_all, book_all, with_server }
 
 with scenarios
 
@@ -27,6 +27,30 @@ test "weak gas is vented after a power cut, and the wards get none of it" {
     expect seen.wards.purity_percent == seen.tank.purity_percent and seen.tank.purity_percent > 95
     expect (seen.wards.flow_lpm, seen.wards.pressure_kpa, seen.tank.pressure_kpa) == (200, 400, 629)
     expect ask("advance 300").generator.state == :supplying
+  })
+}
+
+test "a power cut that ends in the second that it began leaves no mark" {
+  with_server(() => {
+    uncut = ask("advance 61")
+    ask_all(["reset", "at 60 power off", "at 60 power on"])
+    expect ask("advance 61") == uncut
+  })
+}
+
+test "a power cut of one second opens the vent, which closes again before any gas is lost" {
+  with_server(() => {
+    book_all(["at 60 power off", "at 61 power on"])
+    cut = ask("advance 61")
+    expect cut.generator.state == :venting and cut.generator.purity_percent == 94.94
+    expect cut.generator.flow_lpm == 0 and cut.alarms == [:weak_gas]
+
+    closing = ask("advance 1")
+    expect closing.generator.state == :supplying and closing.generator.flow_lpm == 150
+    expect closing.alarms == []
+
+    closed = ask("advance 1")
+    expect closed.generator.flow_lpm == 450 and closed.total_litres.vented == 0
   })
 }
 

@@ -36,6 +36,22 @@ test "only the same change, from the same caller and within a minute, is a repea
   })
 }
 
+test "a repeat may spell a number or a time another way, but not its id or its kind of booking" {
+  with_server(() => {
+    first = send("#1 demand 450")
+    expect send("#1 demand 0450") == marked(first)
+    other = send("#01 demand 450")
+    expect other.starts_with(`{"id":"01",`) and not is_marked(other)
+
+    replies = ["at", "after", "daily"].map(verb => send("#2 {verb} 60 power off"))
+    for index, reply in replies {
+      expect json.parse(reply).at("booked").int() == index + 1 and not is_marked(reply)
+    }
+
+    expect send("#2 after 0:01 power off") == marked(replies[1]) and listed().size == 3
+  })
+}
+
 test "a stall counts toward the minute for which a change is remembered" {
   (length, seconds) = each((58s, 60), (61s, 120))
   with_server(() => {
@@ -135,6 +151,25 @@ test "a repeat of a refused booking is refused, though it would now succeed" {
     _ = ask("advance 1")
     expect refusal("#1 at 31536001 power off") == first
     expect book("#2 at 31536001 power off") == 1
+  })
+}
+
+test "a full timetable's refusal is repeated once there's room, but not to another caller" {
+  with_server(() => {
+    _ = ask("advance 10")
+    for _ in 0..100 { _ = book("at 20 demand 300") }
+
+    // A full timetable is the last fault to be told.
+    expect refusal("at 9 bad").starts_with("the change to book is")
+    expect refusal("at 9 power off") == "that time is in the past"
+    expect refusal("at 31536011 power off").starts_with("that time is too distant")
+    first = send("#f at 30 power off")
+    expect first == `{"id":"f","error":"the timetable is full, with 100 bookings"}` + "\n"
+
+    _ = ask("cancel 100", caller: "bob")
+    expect send("#f at 30 power off") == marked(first)
+    other = send("#f at 30 power off", caller: "bob")
+    expect other.contains(`"booked":101`) and not is_marked(other)
   })
 }
 

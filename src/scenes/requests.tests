@@ -1,6 +1,6 @@
 // Which datagrams are requests, their ids, and what a bad one is told.
 import server/scenarios
-import ./helpers { ask, book, listed, refusal, send, with_server }
+import ./helpers { ask, ask_all, book, listed, refusal, send, with_server }
 
 with scenarios
 
@@ -57,6 +57,36 @@ test "a bad request is told why, and changes nothing" {
     before = ask("status")
     expect send("power down") == `{"error":"power takes on or off"}` + "\n"
     expect ask("status") == before
+  })
+}
+
+test "each error has just these words" {
+  commands = "the commands are status, demand, power, replace, duty, advance, reset, "
+    + "at, after, daily, timetable, cancel and rewind"
+  changes =
+    "the change to book is demand 0 to 10000, power on or off, replace a or b, " + "or duty a or b"
+  with_server(() => {
+    expect refusal("STATUS") == commands
+    expect refusal("at 5 reset") == changes
+    for (request, words) in [
+      ("status now", "status takes nothing after it"),
+      ("demand 10001", "demand takes a whole number of litres a minute, from 0 to 10000"),
+      ("replace c", "replace takes a or b"),
+      ("advance 604801", "advance takes a whole number of seconds, from 0 to 604800"),
+      ("reset a", "reset takes nothing after it"),
+      ("at 1:60 power off", "a time is whole seconds, or hours and minutes as in 7:05"),
+      ("at 31536001 power off", "that time is too distant, at more than 365 days ahead"),
+      ("timetable 1", "timetable takes nothing after it"),
+      ("cancel x", "cancel takes a booking's number, or all"),
+      ("cancel 7", "that number is unknown: no booking on the timetable has it"),
+      ("rewind 5", "rewind takes nothing after it"),
+    ] {
+      expect refusal(request) == words
+    }
+
+    ask_all(["demand 1000", "power off", "advance 9000"])
+    expect refusal("duty a")
+      == "that bank is empty, and the reserve changes only to one that holds gas"
   })
 }
 

@@ -76,6 +76,23 @@ test "replace fills the bank that it names, and leaves the other flagged" {
   })
 }
 
+test "replacing the bank on duty adds to the hours at once, and leaves the totals alone" {
+  with_server(() => {
+    ask_all(["demand 1000", "power off"])
+    low = ask("advance 3600")
+    expect low.reserve.hours == 3.13 and low.alarms.has(:reserve_low)
+
+    replaced = ask("replace a")
+    expect replaced.reserve.duty == :a and replaced.reserve.a.litres == 120_000
+    expect replaced.reserve.hours == 4 and not replaced.alarms.has(:reserve_low)
+    expect replaced.total_litres == low.total_litres
+
+    next = ask("advance 1")
+    expect next.reserve.a.litres == 119_983
+    expect next.reserve.hours == 3.99 and next.alarms.has(:reserve_low)
+  })
+}
+
 test "the compressor refills an emptied bank in quiet hours" {
   with_server(() => {
     ask_all(["power off", "advance 43200", "power on", "demand 450"])
