@@ -62,15 +62,15 @@ request changes nothing. A datagram gets no reply if it's too long, isn't UTF-8,
 with a letter or `#`, once any leading white space is skipped.
 
 Datagrams can be lost or duplicated, so a request may begin with an id of your choice, as in
-`#17 advance 60`, and its reply then has `"id":"17"`. If the same change comes again with the same id
-from the same address and port, it isn't made twice. It gets the first reply with `"is_repeat":true`
+`#17 advance 60`, and its reply then has `"id":"17"`. If the same command comes again with the same id
+from the same address and port, it isn't obeyed twice. It gets the first reply with `"is_repeat":true`
 added at the end, so its status may be out of date. No other reply has that field.
 
-Bookings, `cancel` and `rewind` count as changes here, and a repeat gets the first reply even if
-that was a refusal. `status`, `timetable` and a badly written request are always answered afresh.
+A repeat gets the first reply even if that was a refusal. `status`, `timetable` and a badly written
+request are always answered afresh.
 
-The server remembers a change for a real minute, or until 10,000 newer ones have come. A stall
-counts toward that minute, so a copy that waits out a long one is made again. `reset` and `rewind`
+The server remembers a command for a real minute, or until 10,000 newer ones have come. A stall
+counts toward that minute, so a copy that waits out a long one is obeyed again. `reset` and `rewind`
 keep the ids, so use new ones to play a day again. A new socket may be given the port of one that
 just closed, so don't start each one's ids from 1.
 
@@ -202,7 +202,7 @@ second, so they show a change once a second has passed.
   `supplying`. None shows an unflagged bank at 0 litres, or filling while ward pressure is low.
 - The wards don't go short within the `hours` that are reported. Only a `reset`, a `rewind` or a higher
   demand ends that promise, whether the demand is sent by hand or a booking falls due.
-- A change with an id is remembered with its reply. A repeat that's still remembered leaves the
+- A command with an id is remembered with its reply. A repeat that's still remembered leaves the
   plant alone and gets that reply, so its figures and its hours are from the time of the first one.
   It's marked with `is_repeat`, and no other reply is.
 - No request is answered while a whole simulated second is still due, even after a stall, and
@@ -228,14 +228,14 @@ total overflows after millions of simulated years. That doesn't cover the librar
   with a time.
 - In the server: that it keeps the same plant and timetable from one request to the next, that each
   datagram is read and its reply is in fact sent, that simulated time follows `--speed` and the real
-  clock, how long a change is remembered, and the exit codes.
+  clock, how long a command is remembered, and the exit codes.
 
 The model is meant to be plausible, and isn't calibrated to a real plant.
 
 ## The code
 In src/, plant.stet runs each second, using generator.stet, reserve.stet, gas.stet and the decisions
 in controller.stet. change.stet has the changes that callers make to it, and timetable.stet makes the
-booked ones on time. command.stet reads a request, and orders.stet applies it to the plant and the
+booked ones on time. command.stet reads a request, and simulation.stet applies it to the plant and the
 timetable. status.stet builds the status, and listing.stet the list of bookings. server.stet joins
 those up and spots repeats. main.stet has the socket and the clock.
 

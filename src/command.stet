@@ -50,8 +50,8 @@ pub table Refusal | message: Str {
   unknown_number  | "that number is unknown: no booking on the timetable has it"
 }
 
-spec fn asks_for_change(words: [Str], wanted: Change) -> Bool {
-  match wanted {
+spec fn asks_for_change(words: [Str], change: Change) -> Bool {
+  match change {
     :demand(flow) => words is ["demand", number] and number.parse_digits(10) == flow
     :power(true) => words is ["power", "on"]
     :power(false) => words is ["power", "off"]
@@ -81,22 +81,22 @@ spec fn gives_when(verb: Str, word: Str, when: When) -> Bool {
 }
 
 // The first fault in how a booking is written. A time that's past or too distant isn't one.
-spec fn first_fault(verb: Str, time: Str, change: [Str]) -> Refusal? {
+spec fn first_fault(verb: Str, time: Str, words: [Str]) -> Refusal? {
   seconds = time_given(time) else return :bad_time
   if verb == "daily" and seconds >= 86_400 { return :bad_time_of_day }
-  if any wanted: Change { asks_for_change(change, wanted) } { none } else { :bad_change }
+  if any change: Change { asks_for_change(words, change) } { none } else { :bad_change }
 }
 
 // Whether these words are how README.md says to ask for this command.
-spec fn asks_for(words: [Str], order: Command) -> Bool {
-  match order {
+spec fn asks_for(words: [Str], command: Command) -> Bool {
+  match command {
     :status => words is ["status"]
-    :change(wanted) => asks_for_change(words, wanted)
+    :change(change) => asks_for_change(words, change)
     :advance(seconds) => words is ["advance", number] and number.parse_digits(10) == seconds
     :reset => words is ["reset"]
-    :book(when, wanted) => words.size >= 2
+    :book(when, change) => words.size >= 2
       and gives_when(words[0], words[1], when)
-      and asks_for_change(words[2..], wanted)
+      and asks_for_change(words[2..], change)
     :timetable => words is ["timetable"]
     :cancel(number) => words is ["cancel", digits] and digits.parse_size_clamped() == number
     :cancel_all => words is ["cancel", "all"]
@@ -135,7 +135,7 @@ fn parse_booking(when: When, words: [Str]) -> Command fails Refusal {
 }
 
 fn parse(words: [Str]) -> Command fails Refusal {
-  if parse_change(words) is some(wanted) { return :change(wanted) }
+  if parse_change(words) is some(change) { return :change(change) }
   match words {
     ["status"] => :status
     ["status", ..] => fail :bad_status
@@ -189,8 +189,8 @@ pub fn Request.read(datagram: [u8]) -> Request? {
 pub fn Request.command(self) -> Command fails Refusal {
   // No request is taken for another, and no valid one is refused.
   claim if succeeds { asks_for(@words, result) }
-  claim every order: Command {
-    if asks_for(@words, order) and not @is_id_missing { succeeds }
+  claim every command: Command {
+    if asks_for(@words, command) and not @is_id_missing { succeeds }
   }
 
   // A booking is told of the first fault in how it's written, however large its time is.

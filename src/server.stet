@@ -1,10 +1,10 @@
-// Turns each datagram into a change to the plant and a reply.
+// Obeys or refuses the command in each datagram, unless it's a repeat, and words the reply.
 import json { Json }
 import lru { Lru }
 import net
 import ./command { Command, Request, max_advance }
 import ./listing { ListedBooking, list_bookings }
-import ./orders { Simulation, has_obeyed, has_played_for, refusal_of }
+import ./simulation { Simulation, has_obeyed, has_played_for, refusal_of }
 import ./pace { Pace, Speed }
 import ./plant { Plant }
 import ./status { Status }
@@ -24,10 +24,10 @@ pub data Reply is Json {
   is_repeat: Bool? = none,  // true if this is an earlier reply sent again, and otherwise left out
 }
 
-// A change that a caller gave an id. Datagrams can be lost or duplicated, so it may come again.
-data SentChange { sender: net.Peer, id: Text, order: Command }
+// A command that a caller gave an id. Datagrams can be lost or duplicated, so it may come again.
+data SentCommand { sender: net.Peer, id: Text, command: Command }
 
-pub type Server { simulation: Simulation, pace: Pace, replies: Lru<SentChange, Reply> }
+pub type Server { simulation: Simulation, pace: Pace, replies: Lru<SentCommand, Reply> }
   claim lru.is_well_formed(@replies)
   claim @replies.max_entries == 10_000 and @replies.max_weight == 10_000
 
@@ -87,40 +87,46 @@ spec fn lists(reply: Reply, id: Text?, simulation: Simulation) -> Bool {
 }
 
 // Whether the command was obeyed or refused as it should be, and the reply says so.
-spec fn answers(reply: Reply, id: Text?, order: Command, was: Simulation, now: Simulation) -> Bool {
-  if refusal_of(order, was) is some(why) {
+spec fn answers(
+  reply: Reply,
+  id: Text?,
+  command: Command,
+  was: Simulation,
+  now: Simulation,
+) -> Bool {
+  if refusal_of(command, was) is some(why) {
     return now == was and reply == Reply { id, error: why.message }
   }
 
-  has_obeyed(order, was, now) and match order {
+  has_obeyed(command, was, now) and match command {
     :timetable => lists(reply, id, now)
     :book(_, _) => reports(reply, id, now.plant, booked: now.timetable.last_number)
     else => reports(reply, id, now.plant, booked: none)
   }
 }
 
-fn Server.carry_out(edit self, order: Command, id: Text?) -> Reply {
-  claim answers(result, id, order, old @simulation, @simulation)
+fn Server.carry_out(edit self, command: Command, id: Text?) -> Reply {
+  claim answers(result, id, command, old @simulation, @simulation)
 
-  if order == :timetable {
+  if command == :timetable {
     return Reply { id, timetable: list_bookings(@simulation.timetable, @simulation.plant.seconds) }
   }
 
-  booked = @simulation.obey(order) catch refusal { return Reply { id, error: refusal.message } }
+  booked = @simulation.obey(command) catch refusal { return Reply { id, error: refusal.message } }
   Reply { id, status: Status.of(@simulation.plant), booked }
 }
 
 // A repeat gets the reply that the first one got, with a mark, even if that was a refusal.
-fn Server.carry_out_once(edit self, change: SentChange, now: MonotonicTime) -> Reply {
-  claim lru.value_of(@replies, change) == (lru.live_value_of(old @replies, change, now) else result)
+fn Server.carry_out_once(edit self, sent: SentCommand, now: MonotonicTime) -> Reply {
+  claim lru.value_of(@replies, sent) == (lru.live_value_of(old @replies, sent, now) else result)
 
-  // Peeking keeps the changes in the order that they expire, so the oldest is the one pushed out.
-  if @replies.peek_index(change, now) is some(index) {
+  // Peeking keeps the commands in the order that they expire, so the oldest is the one pushed out.
+  if @replies.peek_index(sent, now) is some(index) {
     return Reply { ..@replies.value(index), is_repeat: true }
   }
 
-  reply = @carry_out(change.order, change.id)
-  _ = @replies.put(change, reply, weight: 1, expires: now + remember_for)
+  reply = @carry_out(sent.command, sent.id)
+  _ = @replies.put(sent, reply, weight: 1, expires: now + remember_for)
   reply
 }
 
@@ -129,74 +135,73 @@ spec fn Server.first_reply(
   self,
   sender: net.Peer,
   id: Text?,
-  order: Command,
+  command: Command,
   now: MonotonicTime,
 ) -> Reply? {
-  if order is :status | :timetable { return none }
-  lru.live_value_of(@replies, SentChange { sender, id: try id, order }, now)
+  if command is :status | :timetable { return none }
+  lru.live_value_of(@replies, SentCommand { sender, id: try id, command }, now)
 }
 
-// Whether this datagram, from this sender, asks for this change.
-spec fn is_sent_as(change: SentChange, sender: net.Peer, datagram: [u8]) -> Bool {
-  change.sender == sender
-    and not (change.order is :status | :timetable)
-    and Request.read(datagram) is some(asked)
-    and asked.id == change.id
-    and asked.command() returns wanted
-    and wanted == change.order
+// Whether this datagram, from this sender, asks for this command, and it's one to remember.
+spec fn is_sent_as(sent: SentCommand, sender: net.Peer, datagram: [u8]) -> Bool {
+  sent.sender == sender
+    and not (sent.command is :status | :timetable)
+    and Request.read(datagram) is some(request)
+    and request.id == sent.id
+    and request.command() returns command
+    and command == sent.command
 }
 
 pub fn Server.reply_to(edit self, sender: net.Peer, datagram: [u8], now: MonotonicTime) -> Text? {
-  // A change mustn't reach back into time that has passed, and a status mustn't be out of date.
+  // A command mustn't reach back into time that has passed, and a status mustn't be out of date.
   proved require @is_up_to_date(now)
 
   claim (result is none) == (Request.read(datagram) is none)
   claim if result is none { @simulation == old @simulation }
 
   // A bad request is told why, and changes nothing.
-  claim if Request.read(datagram) is some(asked) and asked.command() fails why {
+  claim if Request.read(datagram) is some(request) and request.command() fails why {
     @simulation == old @simulation
       and result is some(line)
-      and json.means(line, Reply { id: asked.id, error: why.message })
+      and json.means(line, Reply { id: request.id, error: why.message })
   }
 
   // A repeat changes nothing, and is marked. Any other request is answered as things stand, with no
   // mark.
-  claim if Request.read(datagram) is some(asked) and asked.command() returns wanted {
-    if (old self).first_reply(sender, asked.id, wanted, now) is some(first) {
+  claim if Request.read(datagram) is some(request) and request.command() returns command {
+    if (old self).first_reply(sender, request.id, command, now) is some(first) {
       @simulation == old @simulation
         and result is some(line)
         and json.means(line, Reply { ..first, is_repeat: true })
     } else {
       result is some(line) and any reply: Reply {
-        json.means(line, reply) and answers(reply, asked.id, wanted, old @simulation, @simulation)
+        json.means(line, reply)
+          and answers(reply, request.id, command, old @simulation, @simulation)
       }
     }
   }
 
-  // A change is remembered with the first reply that it got, and no other remembered reply is
+  // A command is remembered with the first reply that it got, and no other remembered reply is
   // altered.
-  claim every change: SentChange {
-    if not is_sent_as(change, sender, datagram) {
-      lru.keeps_or_loses(@replies, old @replies, change)
-    } else if lru.live_value_of(old @replies, change, now) is some(first) {
-      lru.value_of(@replies, change) == first
+  claim every sent: SentCommand {
+    if not is_sent_as(sent, sender, datagram) {
+      lru.keeps_or_loses(@replies, old @replies, sent)
+    } else if lru.live_value_of(old @replies, sent, now) is some(first) {
+      lru.value_of(@replies, sent) == first
     } else {
-      lru.value_of(@replies, change) is some(kept)
-        and result is some(line)
-        and json.means(line, kept)
+      lru.value_of(@replies, sent) is some(kept) and result is some(line) and json.means(line, kept)
     }
   }
 
   request = try Request.read(datagram)
-  order = request.command() catch refusal {
+  command = request.command() catch refusal {
     return Reply { id: request.id, error: refusal.message }.line()
   }
 
-  // Polls aren't remembered, so a busy dashboard can't push changes out.
-  if not order.is_poll() and request.id is some(id) {
-    @carry_out_once(SentChange { sender, id, order }, now).line()
+  // Polls aren't remembered, so a busy dashboard can't push other commands out.
+  if not command.is_poll() and request.id is some(id) {
+    @carry_out_once(SentCommand { sender, id, command }, now).line()
   } else {
-    @carry_out(order, request.id).line()
+    @carry_out(command, request.id).line()
   }
 }

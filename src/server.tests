@@ -1,5 +1,5 @@
-// These tests call the server directly, since a scene can't send 10,000 changes in a minute, or see
-// the whole plant.
+// These tests call the server directly, since a scene can't send 10,000 commands in a minute, or
+// see the whole plant.
 import net { fake_sender }
 import ./reserve { Side }
 
@@ -13,16 +13,16 @@ fn Server.ask(edit self, request: Str, now: MonotonicTime) -> Int {
   json.parse(@send(request, now)).at("status").at("seconds").int()
 }
 
-fn Server.send_changes(edit self, count: Int, now: MonotonicTime) {
+fn Server.send_commands(edit self, count: Int, now: MonotonicTime) {
   for id in 0..count { _ = @ask("#{id} advance 0", now) }
 }
 
-test "repeats of older changes don't push out one that's still within its minute" {
+test "repeats of older commands don't push out one that's still within its minute" {
   start = Clock.monotonic()
   var server = Server.new(0, start)
-  server.send_changes(9999, start)
+  server.send_commands(9999, start)
   expect server.ask("#x advance 60", start + 30s) == 60
-  server.send_changes(9999, start + 31s)
+  server.send_commands(9999, start + 31s)
   _ = server.ask("#y advance 0", start + 61s)
   expect server.ask("#x advance 60", start + 62s) == 60
 }
@@ -34,11 +34,11 @@ test "a request with an empty id isn't remembered" {
   expect server.replies.size() == 0
 }
 
-test "a change that's made again after its minute is remembered as the newest" {
+test "a command that's obeyed again after its minute is remembered as the newest" {
   start = Clock.monotonic()
   var server = Server.new(0, start)
   expect server.ask("#x advance 60", start) == 60
-  server.send_changes(9999, start + 30s)
+  server.send_commands(9999, start + 30s)
   expect server.ask("#x advance 60", start + 60s) == 120
   _ = server.ask("#y advance 0", start + 61s)
   expect server.ask("#x advance 60", start + 62s) == 120

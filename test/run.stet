@@ -57,7 +57,7 @@ fn check_full_timetable(port: net.Port) {
   }
 }
 
-// Between them they make more changes than the server remembers, and send each one twice.
+// Between them they send more commands than the server remembers, and send each one twice.
 fn check_many_callers(port: net.Port) {
   _ = ask(connect(port), "reset")
   _ = tasks.map_index(50, _ => {
@@ -70,15 +70,15 @@ fn check_many_callers(port: net.Port) {
     }
   })
 
-  if ask(connect(port), "status") != 50 * 300 { panic("a change was lost or repeated") }
+  if ask(connect(port), "status") != 50 * 300 { panic("a command was lost or repeated") }
 }
 
-fn check_memory_of_changes(port: net.Port) {
+fn check_memory_of_commands(port: net.Port) {
   socket = connect(port)
   _ = ask(socket, "reset")
   for id in 1..=10_001 { _ = ask(socket, "#m{id} advance 1") }
-  if ask(socket, "#m2 advance 1") != 2 { panic("fewer than 10,000 changes were remembered") }
-  if ask(socket, "#m1 advance 1") != 10_002 { panic("more than 10,000 changes were remembered") }
+  if ask(socket, "#m2 advance 1") != 2 { panic("fewer than 10,000 commands were remembered") }
+  if ask(socket, "#m1 advance 1") != 10_002 { panic("more than 10,000 commands were remembered") }
 }
 
 fn check_top_speed(port: net.Port) {
@@ -128,7 +128,7 @@ fn main() {
     check_longest_advance(port)
     check_full_timetable(port)
     check_many_callers(port)
-    check_memory_of_changes(port)
+    check_memory_of_commands(port)
   })
 
   with_server(port, speed: 86_400, _ => check_top_speed(port))

@@ -45,7 +45,7 @@ fn after_stall(length: Duration, scenario: fn(HostProcess)) {
   })
 }
 
-test "a power cut that's ordered after a stall doesn't reach back into it" {
+test "a power cut that's sent after a stall doesn't reach back into it" {
   after_stall(22s, _ => {
     expect ask("power off").seconds >= 22 * 86_400
     expect ask("status").total_litres.unmet == 0

@@ -9,7 +9,7 @@ import ./helpers {
 
 with scenarios
 
-test "a change with an id happens once, even if a copy comes after later changes" {
+test "a command with an id is obeyed once, even if a copy comes after later ones" {
   with_server(() => {
     first = send("#1 advance 60")
     _ = ask("#2 power off")
@@ -21,7 +21,7 @@ test "a change with an id happens once, even if a copy comes after later changes
   })
 }
 
-test "only the same change, from the same caller and within a minute, is a repeat" {
+test "only the same command, from the same caller and within a minute, is a repeat" {
   with_server(() => {
     expect ask("#1 status").seconds == 0
     expect ask("#1 advance 1").seconds == 1
@@ -52,7 +52,7 @@ test "a repeat may spell a number or a time another way, but not its id or its k
   })
 }
 
-test "a stall counts toward the minute for which a change is remembered" {
+test "a stall counts toward the minute for which a command is remembered" {
   (length, seconds) = each((58s, 60), (61s, 120))
   with_server(() => {
     process = start_second_server(speed: 0)
@@ -99,7 +99,7 @@ test "a listing carries its id, and is never a repeat" {
   })
 }
 
-test "callers that act at once each have their change made once" {
+test "callers that act at once each have their command obeyed once" {
   with_server(() => {
     seen = simulate(only: [], () => tasks.map(callers, caller => {
       first = send("#1 advance 10", caller)

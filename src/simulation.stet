@@ -30,9 +30,9 @@ pub spec fn has_played_for(seconds: Int, was: Simulation, now: Simulation) -> Bo
 }
 
 // Why a command that's well formed can't be obeyed at present.
-pub spec fn refusal_of(order: Command, was: Simulation) -> Refusal? {
-  match order {
-    :change(wanted) if chooses_empty_bank(wanted, was.plant) => :empty_bank
+pub spec fn refusal_of(command: Command, was: Simulation) -> Refusal? {
+  match command {
+    :change(change) if chooses_empty_bank(change, was.plant) => :empty_bank
     :book(when, _) => booking_refusal(when, was.plant.seconds, was.timetable)
     :cancel(number) if not was.timetable.bookings.any(booking => booking.number == number) =>
       :unknown_number
@@ -41,13 +41,13 @@ pub spec fn refusal_of(order: Command, was: Simulation) -> Refusal? {
 }
 
 // Whether the plant and its timetable have changed as the command says, and in no other way.
-pub spec fn has_obeyed(order: Command, was: Simulation, now: Simulation) -> Bool {
-  match order {
+pub spec fn has_obeyed(command: Command, was: Simulation, now: Simulation) -> Bool {
+  match command {
     :status | :timetable => now == was
-    :change(wanted) => was_made(wanted, was.plant, now.plant) and now.timetable == was.timetable
+    :change(change) => was_made(change, was.plant, now.plant) and now.timetable == was.timetable
     :advance(seconds) => has_played_for(seconds, was, now)
     :reset => now == Simulation.new()
-    :book(when, wanted) => was_booked(when, wanted, was.plant, was.timetable, now.timetable)
+    :book(when, change) => was_booked(when, change, was.plant, was.timetable, now.timetable)
       and now.plant
         == with_due_sent(was.plant, now.timetable.bookings[was.timetable.bookings.size..])
     :cancel(number) => now.plant == was.plant and was_canceled(number, was.timetable, now.timetable)
@@ -60,21 +60,21 @@ pub spec fn has_obeyed(order: Command, was: Simulation, now: Simulation) -> Bool
 }
 
 // Returns the number of the booking, if that's what the command was.
-pub fn Simulation.obey(edit self, order: Command) -> Int? fails Refusal {
-  claim if refusal_of(order, old self) is some(reason) {
+pub fn Simulation.obey(edit self, command: Command) -> Int? fails Refusal {
+  claim if refusal_of(command, old self) is some(reason) {
     fails why and why == reason and self == old self
   } else {
     succeeds
-      and has_obeyed(order, old self, self)
-      and result == if order is :book(_, _) { some(@timetable.last_number) } else { none }
+      and has_obeyed(command, old self, self)
+      and result == if command is :book(_, _) { some(@timetable.last_number) } else { none }
   }
 
-  match order {
+  match command {
     :status | :timetable => {}
-    :change(wanted) => wanted.make(edit @plant)
+    :change(change) => change.make(edit @plant)
     :advance(seconds) => @advance(seconds)
     :reset => self = Simulation.new()
-    :book(when, wanted) => return @timetable.book(edit @plant, when, wanted)
+    :book(when, change) => return @timetable.book(edit @plant, when, change)
     :cancel(number) => @timetable.cancel(number)
     :cancel_all => @timetable.cancel_all()
     :rewind => @plant = @timetable.rewind()
@@ -84,18 +84,18 @@ pub fn Simulation.obey(edit self, order: Command) -> Int? fails Refusal {
 }
 
 // Whether obeying this command would make such a change, by hand or by a booking.
-fn Simulation.would_make(self, order: Command, is_such: fn(Change) -> Bool) -> Bool {
+fn Simulation.would_make(self, command: Command, is_such: fn(Change) -> Bool) -> Bool {
   now = @plant.seconds
-  match order {
+  match command {
     :status | :timetable | :reset | :cancel(_) | :cancel_all => false
-    :change(wanted) => is_such(wanted)
+    :change(change) => is_such(change)
     :advance(seconds) => @timetable.bookings.any(
       booking => is_such(booking.change)
         and booking.next_after(now) is some(next)
         and next - now <= seconds
     )
     :rewind => @timetable.bookings.any(booking => is_such(booking.change) and booking.at == 0)
-    :book(when, wanted) => is_such(wanted) and match when {
+    :book(when, change) => is_such(change) and match when {
       :at(time) => time == now
       :after(delay) => delay == 0
       :daily(time) => time == now % 86_400
@@ -103,50 +103,50 @@ fn Simulation.would_make(self, order: Command, is_such: fn(Change) -> Bool) -> B
   }
 }
 
-fn Simulation.would_exceed(self, order: Command, limit: Flow) -> Bool {
-  @would_make(order, change => change is :demand(flow) and flow > limit)
+fn Simulation.would_exceed(self, command: Command, limit: Flow) -> Bool {
+  @would_make(command, change => change is :demand(flow) and flow > limit)
 }
 
 // The wards don't go short within the hours that a status reports, whatever callers do next, unless
 // they raise the demand above what it was or reset or rewind the plant. A booked rise counts once
 // it's made. This is here only to be proved.
-pub fn keeps_promised_hours(from: Simulation, orders: [Command]) -> Bool {
+pub fn keeps_promised_hours(from: Simulation, commands: [Command]) -> Bool {
   claim result
 
   start = from.plant
   hours = Status.of(start).reserve.hours else return true
   var now = copy from
-  for order in orders {
+  for command in commands {
     invariant now.plant.demand <= start.demand and now.plant.seconds >= start.seconds
     invariant spends_reserve_on_demand(now.plant.seconds - start.seconds, start, now.plant)
 
-    if (order is :reset | :rewind) or now.would_exceed(order, start.demand) { break }
-    proof if order is :advance(seconds) {
+    if (command is :reset | :rewind) or now.would_exceed(command, start.demand) { break }
+    proof if command is :advance(seconds) {
       keeps_reserve(now.plant, now.timetable.bookings, seconds, start.demand)
     }
 
-    _ = now.obey(order) catch _ { continue }
+    _ = now.obey(command) catch _ { continue }
   }
 
   has_expired = i128(now.plant.seconds) - start.seconds > i128(hours.units) * 36
   has_expired or now.plant.meters.unmet == start.meters.unmet
 }
 
-fn Simulation.would_cut_power(self, order: Command) -> Bool {
-  order is :advance(_) and @would_make(order, change => change == :power(false))
+fn Simulation.would_cut_power(self, command: Command) -> Bool {
+  command is :advance(_) and @would_make(command, change => change == :power(false))
 }
 
-proof fn keeps_up_through(order: Command, was: Simulation, now: Simulation) {
+proof fn keeps_up_through(command: Command, was: Simulation, now: Simulation) {
   require was.plant.demand <= 630 and was.plant.is_keeping_up()
   require Plant.new() returns _
-  require order != :reset and has_obeyed(order, was, now) and not was.would_exceed(order, 630)
+  require command != :reset and has_obeyed(command, was, now) and not was.would_exceed(command, 630)
   claim now.plant.demand <= 630 and now.plant.is_keeping_up()
-  claim if was.plant.has_power and was.plant.route == :tank and not was.would_cut_power(order) {
+  claim if was.plant.has_power and was.plant.route == :tank and not was.would_cut_power(command) {
     now.plant.route == :tank and now.plant.meters.vented.total <= was.plant.meters.vented.total
   }
 
   bookings = was.timetable.bookings
-  match order {
+  match command {
     :advance(seconds) => keeps_beds_clean(was.plant, bookings, seconds)
     :book(_, _) => sends_only_what_is_due(was.plant, now.timetable.bookings[bookings.size..], 630)
     :rewind => sends_only_what_is_due(Plant.new(), bookings, 630)
@@ -157,22 +157,22 @@ proof fn keeps_up_through(order: Command, was: Simulation, now: Simulation) {
 // Until the demand goes over 630 L/min, nothing but a power cut opens the vent, whatever else
 // callers do or book. So once it has closed after a cut, it stays closed. This is here only to be
 // proved.
-pub fn keeps_vent_closed(orders: [Command]) -> Bool {
+pub fn keeps_vent_closed(commands: [Command]) -> Bool {
   claim result
 
   var now = Simulation.new()
-  for order in orders {
+  for command in commands {
     // The prover finds this by itself, but it's why the rule holds.
     invariant now.plant.demand <= 630 and now.plant.is_keeping_up()
 
-    if now.would_exceed(order, 630) { break }
+    if now.would_exceed(command, 630) { break }
     was = copy now
-    _ = now.obey(order) catch _ { continue }
-    proof if order != :reset { keeps_up_through(order, was, now) }
+    _ = now.obey(command) catch _ { continue }
+    proof if command != :reset { keeps_up_through(command, was, now) }
     was_supplying = was.plant.has_power and was.plant.route == :tank
     has_vented =
       now.plant.route == :vent or now.plant.meters.vented.total > was.plant.meters.vented.total
-    if was_supplying and has_vented and not was.would_cut_power(order) { return false }
+    if was_supplying and has_vented and not was.would_cut_power(command) { return false }
   }
 
   true

@@ -2,9 +2,9 @@
 // seen too soon.
 test "a booked rise or cut counts only in the advance that reaches it" {
   var simulation = Simulation.new()
-  for order in [Command.book(:at(10), :demand(631)), Command.book(:daily(20), :power(false))] {
-    expect not simulation.would_exceed(order, 630) and not simulation.would_cut_power(order)
-    _ = simulation.obey(order)
+  for command in [Command.book(:at(10), :demand(631)), Command.book(:daily(20), :power(false))] {
+    expect not simulation.would_exceed(command, 630) and not simulation.would_cut_power(command)
+    _ = simulation.obey(command)
   }
 
   expect not simulation.would_exceed(:advance(9), 630)
