@@ -1,7 +1,7 @@
 // The changes that a caller can make to the plant, such as `power off`.
-import ./command { Refusal }
 import ./gas { Flow }
 import ./plant { Plant }
+import ./refusal { Refusal }
 import ./reserve { Side, was_put_on_duty, was_replaced }
 
 pub type Change = demand(Flow) | power(is_on: Bool) | replace(Side) | duty(Side)

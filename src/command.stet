@@ -2,7 +2,7 @@
 import ./change { Change }
 import ./gas { Flow, max_flow }
 import ./reserve { Side }
-import ./timetable { GivenTime, TimeOfDay, When, max_bookings, max_days_ahead }
+import ./timetable { GivenTime, TimeOfDay, When }
 
 // Other callers wait while the plant is advanced, so one request can't ask for more than a week.
 pub const max_advance = 7 * 24 * 3600
@@ -27,27 +27,24 @@ const plant_commands = "status, demand, power, replace, duty, advance, reset"
 const timetable_commands = "at, after, daily, timetable, cancel and rewind"
 const bookable_changes = "demand 0 to {max_flow}, power on or off, replace a or b, or duty a or b"
 
-pub table Refusal | message: Str {
-  missing_id      | "an id is missing after the #"
-  unknown_command | "the commands are {plant_commands}, {timetable_commands}"
-  bad_status      | "status takes nothing after it"
-  bad_demand      | "demand takes a whole number of litres a minute, from 0 to {max_flow}"
-  bad_power       | "power takes on or off"
-  bad_replace     | "replace takes a or b"
-  bad_duty        | "duty takes a or b"
-  bad_advance     | "advance takes a whole number of seconds, from 0 to {max_advance}"
-  bad_reset       | "reset takes nothing after it"
-  bad_time        | "a time is whole seconds, or hours and minutes as in 7:05"
-  bad_time_of_day | "a daily time is under 24:00"
-  bad_change      | "the change to book is {bookable_changes}"
-  bad_timetable   | "timetable takes nothing after it"
-  bad_cancel      | "cancel takes a booking's number, or all"
-  bad_rewind      | "rewind takes nothing after it"
-  empty_bank      | "that bank is empty, and the reserve changes only to one that holds gas"
-  past_time       | "that time is in the past"
-  distant_time    | "that time is too distant, at more than {max_days_ahead} days ahead"
-  full_timetable  | "the timetable is full, with {max_bookings} bookings"
-  unknown_number  | "that number is unknown: no booking on the timetable has it"
+// What's wrong with how a request is written. That depends only on its words, so the server has no
+// need to remember one of these for a repeat.
+pub table BadRequest | message: Str {
+  missing_id         | "an id is missing after the #"
+  unknown_command    | "the commands are {plant_commands}, {timetable_commands}"
+  bad_status         | "status takes nothing after it"
+  bad_demand         | "demand takes a whole number of litres a minute, from 0 to {max_flow}"
+  bad_power          | "power takes on or off"
+  bad_replace        | "replace takes a or b"
+  bad_duty           | "duty takes a or b"
+  bad_advance        | "advance takes a whole number of seconds, from 0 to {max_advance}"
+  bad_reset          | "reset takes nothing after it"
+  bad_time           | "a time is whole seconds, or hours and minutes as in 7:05"
+  bad_time_of_day    | "a daily time is under 24:00"
+  bad_change         | "the change to book is {bookable_changes}"
+  bad_timetable      | "timetable takes nothing after it"
+  bad_cancel         | "cancel takes a booking's number, or all"
+  bad_rewind         | "rewind takes nothing after it"
 }
 
 spec fn asks_for_change(words: [Str], change: Change) -> Bool {
@@ -81,7 +78,7 @@ spec fn gives_when(verb: Str, word: Str, when: When) -> Bool {
 }
 
 // The first fault in how a booking is written. A time that's past or too distant isn't one.
-spec fn first_fault(verb: Str, time: Str, words: [Str]) -> Refusal? {
+spec fn first_fault(verb: Str, time: Str, words: [Str]) -> BadRequest? {
   seconds = time_given(time) else return :bad_time
   if verb == "daily" and seconds >= 86_400 { return :bad_time_of_day }
   if any change: Change { asks_for_change(words, change) } { none } else { :bad_change }
@@ -117,7 +114,7 @@ fn parse_change(words: [Str]) -> Change? {
 
 // Reads whole seconds, or hours and minutes. Whether that's too distant is for the timetable to
 // say.
-fn parse_time(word: Str) -> GivenTime fails Refusal {
+fn parse_time(word: Str) -> GivenTime fails BadRequest {
   (first, rest) = word.cut(':')
   count = first.parse_size_clamped() else fail :bad_time
   digits = rest else return count
@@ -126,15 +123,15 @@ fn parse_time(word: Str) -> GivenTime fails Refusal {
   i128(count) * 3600 + minutes * 60
 }
 
-fn parse_time_of_day(word: Str) -> TimeOfDay fails Refusal {
+fn parse_time_of_day(word: Str) -> TimeOfDay fails BadRequest {
   TimeOfDay.of(parse_time(word)) else fail :bad_time_of_day
 }
 
-fn parse_booking(when: When, words: [Str]) -> Command fails Refusal {
+fn parse_booking(when: When, words: [Str]) -> Command fails BadRequest {
   :book(when, parse_change(words) else fail :bad_change)
 }
 
-fn parse(words: [Str]) -> Command fails Refusal {
+fn parse(words: [Str]) -> Command fails BadRequest {
   if parse_change(words) is some(change) { return :change(change) }
   match words {
     ["status"] => :status
@@ -186,7 +183,7 @@ pub fn Request.read(datagram: [u8]) -> Request? {
   if (try first.get(0)).is_letter() { Request { id: none, words } } else { none }
 }
 
-pub fn Request.command(self) -> Command fails Refusal {
+pub fn Request.command(self) -> Command fails BadRequest {
   // No request is taken for another, and no valid one is refused.
   claim if succeeds { asks_for(@words, result) }
   claim every command: Command {

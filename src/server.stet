@@ -194,8 +194,8 @@ pub fn Server.reply_to(edit self, sender: net.Peer, datagram: [u8], now: Monoton
   }
 
   request = try Request.read(datagram)
-  command = request.command() catch refusal {
-    return Reply { id: request.id, error: refusal.message }.line()
+  command = request.command() catch bad {
+    return Reply { id: request.id, error: bad.message }.line()
   }
 
   // Polls aren't remembered, so a busy dashboard can't push other commands out.

@@ -1,8 +1,9 @@
 // What each command does to the plant and its timetable.
 import ./change { Change, chooses_empty_bank, was_made }
-import ./command { Command, Refusal }
+import ./command { Command }
 import ./gas { Flow }
 import ./plant { Plant, spends_reserve_on_demand }
+import ./refusal { Refusal }
 import ./status { Status }
 import ./timetable { Timetable }
 import ./timetable_lemmas { keeps_beds_clean, keeps_reserve, sends_only_what_is_due }

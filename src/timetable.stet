@@ -3,8 +3,8 @@
 // Nothing records which have been made. Those due up to the plant's present second have been, and
 // the rest haven't.
 import ./change { Change }
-import ./command { Refusal }
 import ./plant { Plant, Time }
+import ./refusal { Refusal, max_bookings, max_days_ahead }
 import ./timetable_lemmas { ignores_counts, misses, plays_in_pieces, plays_quietly }
 import ./timetable_rules {
   booking_refusal, counts_afresh, counts_skips, falls_on, is_next, keeps_bookings, played_by_hand,
@@ -12,8 +12,6 @@ import ./timetable_rules {
 }
 
 const day = 24 * 3600
-pub const max_days_ahead = 365
-pub const max_bookings = 100
 
 pub type TimeOfDay = Int where 0 <= it < day
 

@@ -3,9 +3,9 @@
 // It writes out its own numbers, and calls none of the timetable's code, so that one slip can't
 // change both.
 import ./change { Change, chooses_empty_bank }
-import ./command { Refusal }
 import ./listing { ListedBooking }
 import ./plant { Plant }
+import ./refusal { Refusal }
 import ./timetable { Booking, Timetable, When }
 
 // Whether this booking is to be made at this second.
