@@ -161,24 +161,21 @@ fn parse(words: [Str]) -> Command fails BadRequest {
 }
 
 // The caller chooses the id, and the reply carries it back.
-pub type Request { pub readonly id: Text?, is_id_missing: Bool = false, words: List<Str> }
+pub type Request { pub readonly id: Text?, words: List<Str> }
 
 // Returns none for a datagram that isn't a request. A reply never looks like one, so two servers
 // can't be made to answer each other forever.
-pub fn Request.read(datagram: [u8]) -> Request? {
-  // An id is missing just when the first word is a # by itself, and then the reply gets none.
+pub fn Request.read(datagram: [u8]) -> Request? fails BadRequest {
+  // A # by itself looks like a line that's been commented out, so what follows it is never obeyed.
   claim if datagram.utf8() is some(text) and text.word_list() is ["#", ..] {
-    result is some(request) and request.is_id_missing and request.id is none
+    fails why and why == :missing_id
   } else {
-    not (result is some(request) and request.is_id_missing)
+    succeeds
   }
 
   words = (try datagram.utf8()).words().list()
   first = try words.first()
-  if first == "#" {
-    return Request { id: none, is_id_missing: true, words: words[1..] }
-  }
-
+  if first == "#" { fail :missing_id }
   if first.strip_prefix("#") is some(id) { return Request { id, words: words[1..] } }
   if (try first.get(0)).is_letter() { Request { id: none, words } } else { none }
 }
@@ -187,11 +184,11 @@ pub fn Request.command(self) -> Command fails BadRequest {
   // No request is taken for another, and no valid one is refused.
   claim if succeeds { asks_for(@words, result) }
   claim every command: Command {
-    if asks_for(@words, command) and not @is_id_missing { succeeds }
+    if asks_for(@words, command) { succeeds }
   }
 
   // A booking is told of the first fault in how it's written, however large its time is.
-  claim if @words is ["at" | "after" | "daily", time, ..] and not @is_id_missing {
+  claim if @words is ["at" | "after" | "daily", time, ..] {
     if first_fault(@words[0], time, @words[2..]) is some(fault) {
       fails why and why == fault
     } else {
@@ -199,9 +196,5 @@ pub fn Request.command(self) -> Command fails BadRequest {
     }
   }
 
-  // What looks like a line that's been commented out is never obeyed.
-  claim if @is_id_missing { fails why and why == :missing_id }
-
-  if @is_id_missing { fail :missing_id }
   parse(@words)
 }

@@ -146,7 +146,7 @@ spec fn Server.first_reply(
 spec fn is_sent_as(sent: SentCommand, sender: net.Peer, datagram: [u8]) -> Bool {
   sent.sender == sender
     and not (sent.command is :status | :timetable)
-    and Request.read(datagram) is some(request)
+    and Request.read(datagram) returns some(request)
     and request.id == sent.id
     and request.command() returns command
     and command == sent.command
@@ -156,11 +156,17 @@ pub fn Server.reply_to(edit self, sender: net.Peer, datagram: [u8], now: Monoton
   // A command mustn't reach back into time that has passed, and a status mustn't be out of date.
   proved require @is_up_to_date(now)
 
-  claim (result is none) == (Request.read(datagram) is none)
+  claim (result is none) == (Request.read(datagram) returns none)
   claim if result is none { @simulation == old @simulation }
 
-  // A bad request is told why, and changes nothing.
-  claim if Request.read(datagram) is some(request) and request.command() fails why {
+  // A bad request is told why, and changes nothing. The reply has its id, unless that's the fault.
+  claim if Request.read(datagram) fails why {
+    @simulation == old @simulation
+      and result is some(line)
+      and json.means(line, Reply { error: why.message })
+  }
+
+  claim if Request.read(datagram) returns some(request) and request.command() fails why {
     @simulation == old @simulation
       and result is some(line)
       and json.means(line, Reply { id: request.id, error: why.message })
@@ -168,7 +174,7 @@ pub fn Server.reply_to(edit self, sender: net.Peer, datagram: [u8], now: Monoton
 
   // A repeat changes nothing, and is marked. Any other request is answered as things stand, with no
   // mark.
-  claim if Request.read(datagram) is some(request) and request.command() returns command {
+  claim if Request.read(datagram) returns some(request) and request.command() returns command {
     if (old self).first_reply(sender, request.id, command, now) is some(first) {
       @simulation == old @simulation
         and result is some(line)
@@ -193,7 +199,7 @@ pub fn Server.reply_to(edit self, sender: net.Peer, datagram: [u8], now: Monoton
     }
   }
 
-  request = try Request.read(datagram)
+  request = try (Request.read(datagram) catch bad { return Reply { error: bad.message }.line() })
   command = request.command() catch bad {
     return Reply { id: request.id, error: bad.message }.line()
   }
