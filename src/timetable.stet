@@ -15,8 +15,12 @@ const day = 24 * 3600
 
 pub type TimeOfDay = Int where 0 <= it < day
 
-// Seconds, with room for the most hours that a request is read as.
-pub type GivenTime = i128 where 0 <= it < 1 << 68
+// A request's seconds or hours are read as a Size, so any number over this is read as this.
+const largest_count: i128 = 1 << 56
+
+// A time in seconds, before it's known to be near enough to book. It has room for the most hours
+// and their minutes, so that even an enormous time is well written, and is refused as too distant.
+pub type GivenTime = i128 where 0 <= it < (largest_count + 1) * 3600
 
 // A booking's time, as the caller gave it.
 pub type When = at(GivenTime) | after(GivenTime) | daily(TimeOfDay)
