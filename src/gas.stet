@@ -41,9 +41,6 @@ pub fn Vessel.full(capacity: Amount, purity: Purity) -> Vessel {
 
 pub fn Vessel.room(self) -> Amount { @capacity - @gas.amount }
 
-// Under a litre reads as 0, so it counts as empty, though that trace can still be released.
-pub fn Vessel.is_empty(self) -> Bool { @gas.amount < litre }
-
 pub fn Vessel.add(edit self, gas: Gas) {
   require gas.amount <= @room()
 

@@ -4,7 +4,7 @@ test "a mixture's purity goes by how much there is of each gas" {
   expect weak.mixed_with(strong) == Gas { amount: 400, purity: 93 * percent }
 }
 
-test "an emptied vessel takes on the purity of what's added" {
+test "a vessel that's used up takes on the purity of what's added" {
   var vessel = Vessel.full(100, 99 * percent)
   expect vessel.release(100) == Gas { amount: 100, purity: 99 * percent }
   vessel.add(Gas { amount: 30, purity: 92 * percent })

@@ -1,4 +1,7 @@
 // Two banks of cylinders. One is on duty, and the other stands by.
+//
+// A bank with under a litre reads 0, and that's all that "empty" means, here and in the replies. It
+// may still hold a trace, which the wards can draw. Once that has gone too, it's "used up".
 import ./gas { Amount, Flow, Gas, Purity, Vessel, litre, percent }
 
 // A bank is twenty cylinders of 40 litres, so each kPa of pressure is 8 litres of gas.
@@ -28,10 +31,14 @@ pub fn Bank.amount(self) -> Amount { @cylinders.gas.amount }
 // What the bank reads, which leaves out any part of a litre.
 pub fn Bank.litres(self) -> Int { @amount() / litre }
 
+fn Bank.reads_zero(self) -> Bool { @litres() == 0 }
+
+fn Bank.is_used_up(self) -> Bool { @amount() == 0 }
+
 // Gives as much as it can of what's wanted.
 fn Bank.draw(edit self, wanted: Flow) -> Gas {
   drawn = @cylinders.release(min(wanted, @amount()))
-  if @cylinders.is_empty() { @is_flagged = true }
+  if @reads_zero() { @is_flagged = true }
   drawn
 }
 
@@ -111,10 +118,10 @@ pub fn Reserve.draw(edit self, wanted: Flow) -> Gas {
 
   drawn = @draw_from(@duty, wanted)
   other = @duty.other()
-  if drawn.amount == wanted or @bank(other).amount() == 0 { return drawn }
+  if drawn.amount == wanted or @bank(other).is_used_up() { return drawn }
 
   // A bank that was taken off duty with just a trace gives that up without going back on duty.
-  if not @bank(other).cylinders.is_empty() { @duty = other }
+  if not @bank(other).reads_zero() { @duty = other }
   drawn.mixed_with(@draw_from(other, wanted - drawn.amount))
 }
 
@@ -128,7 +135,7 @@ pub fn Reserve.put_on_duty(edit self, side: Side) -> Bool {
   claim result == (side == old @duty or (old self).bank(side).amount() >= litre)
   claim if result { was_put_on_duty(side, old self, self) } else { self == old self }
 
-  if side != @duty and @bank(side).cylinders.is_empty() { return false }
+  if side != @duty and @bank(side).reads_zero() { return false }
   @duty = side
   true
 }

@@ -13,7 +13,7 @@ test "the standby bank takes over with no gap" {
   expect reserve.duty == :b and reserve.a.is_flagged and reserve.b.amount() == bank_capacity - 70
 }
 
-test "a bank that has just run dry stays on duty until more gas is wanted" {
+test "a bank that has just been used up stays on duty until more gas is wanted" {
   var reserve = Reserve.new()
   reserve.drain(bank_capacity)
   expect reserve.duty == :a and reserve.a.is_flagged

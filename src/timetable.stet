@@ -1,7 +1,7 @@
 // The changes that callers have booked, which are made as the plant's clock reaches them.
 //
-// Nothing records which have been made. Those due up to the plant's present second have been, and
-// the rest haven't.
+// Nothing records which have been made. Each time that one fell due, up to the plant's present
+// second, it was either made or counted as skipped. Its later times are still to come.
 import ./change { Change }
 import ./plant { Plant, Time }
 import ./refusal { Refusal, max_bookings, max_days_ahead }
