@@ -239,6 +239,6 @@ booked ones on time. command.stet reads a request, and simulation.stet applies i
 timetable. status.stet builds the status, and listing.stet the list of bookings. server.stet joins
 those up and spots repeats. main.stet has the socket and the clock.
 
-Four files are only for the proofs. status_rules.stet and timetable_rules.stet say what a status and
+src/proving/ is only for the proofs. status_rules.stet and timetable_rules.stet say what a status and
 a timetable have to do, timetable_lemmas.stet works out what follows for the plant, and
 generator_bounds.stet shows that the vent stays closed.

@@ -3,7 +3,7 @@
 // The working bed traps nitrogen from the air that passes through it, and lets more of it by as it
 // fills. Meanwhile the resting bed blows its nitrogen off. The controller shortens the turns as the
 // flow rises, but a bed needs time to rest, so past the rated flow the beds just run dirtier.
-part generator_bounds
+part proving/generator_bounds
 
 import ./gas { Flow, Purity, air_purity, percent }
 

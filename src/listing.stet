@@ -3,7 +3,7 @@ import json { Json }
 import ./change { Change }
 import ./plant { Time }
 import ./timetable { Timetable }
-import ./timetable_rules { lists_bookings }
+import ./proving/timetable_rules { lists_bookings }
 
 pub data ListedBooking {
   number: Int,

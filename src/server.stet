@@ -8,8 +8,8 @@ import ./simulation { Simulation, has_obeyed, has_played_for, refusal_of }
 import ./pace { Pace, Speed }
 import ./plant { Plant }
 import ./status { Status }
-import ./status_rules { shows_no_harm, shows_plant }
-import ./timetable_rules { lists_bookings }
+import ./proving/status_rules { shows_no_harm, shows_plant }
+import ./proving/timetable_rules { lists_bookings }
 
 const remember_for = 1m
 const max_remembered = 10_000

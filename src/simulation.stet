@@ -6,8 +6,8 @@ import ./plant { Plant, spends_reserve_on_demand }
 import ./refusal { Refusal }
 import ./status { Status }
 import ./timetable { Timetable }
-import ./timetable_lemmas { keeps_beds_clean, keeps_reserve, sends_only_what_is_due }
-import ./timetable_rules {
+import ./proving/timetable_lemmas { keeps_beds_clean, keeps_reserve, sends_only_what_is_due }
+import ./proving/timetable_rules {
   booking_refusal, counts_afresh, counts_skips, played_by_hand, was_booked, was_canceled,
   with_due_sent,
 }

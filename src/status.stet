@@ -8,7 +8,7 @@ import ./generator { Bed, Load, bed_capacity }
 import ./meters { Meters }
 import ./plant { Plant }
 import ./reserve { Bank, Side, bank_gas_per_kpa }
-import ./status_rules { shows_no_harm, shows_plant }
+import ./proving/status_rules { shows_no_harm, shows_plant }
 
 pub type Hundredths = Decimal(2)
 

@@ -5,8 +5,8 @@
 import ./change { Change }
 import ./plant { Plant, Time }
 import ./refusal { Refusal, max_bookings, max_days_ahead }
-import ./timetable_lemmas { ignores_counts, misses, plays_in_pieces, plays_quietly }
-import ./timetable_rules {
+import ./proving/timetable_lemmas { ignores_counts, misses, plays_in_pieces, plays_quietly }
+import ./proving/timetable_rules {
   booking_refusal, counts_afresh, counts_skips, falls_on, is_next, keeps_bookings, played_by_hand,
   skips_now, was_booked, was_canceled, with_due_sent,
 }

@@ -2,10 +2,10 @@
 //
 // It writes out its own numbers, and calls none of the code that builds a status, so that one slip
 // can't change both.
-import ./gas { Gas }
-import ./plant { Plant }
-import ./reserve { Bank }
-import ./status {
+import ../gas { Gas }
+import ../plant { Plant }
+import ../reserve { Bank }
+import ../status {
   BankStatus, GeneratorStatus, Hundredths, ReserveStatus, Status, Totals, WardStatus,
 }
 

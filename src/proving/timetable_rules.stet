@@ -2,11 +2,11 @@
 //
 // It writes out its own numbers, and calls none of the timetable's code, so that one slip can't
 // change both.
-import ./change { Change, chooses_empty_bank }
-import ./listing { ListedBooking }
-import ./plant { Plant }
-import ./refusal { Refusal }
-import ./timetable { Booking, Timetable, When }
+import ../change { Change, chooses_empty_bank }
+import ../listing { ListedBooking }
+import ../plant { Plant }
+import ../refusal { Refusal }
+import ../timetable { Booking, Timetable, When }
 
 // Whether this booking is to be made at this second.
 pub spec fn falls_on(booking: Booking, second: Int) -> Bool {

@@ -1,6 +1,6 @@
 // What follows from playing a timetable by hand. Only proofs use this.
-import ./plant { Plant, after_seconds }
-import ./timetable { Booking }
+import ../plant { Plant, after_seconds }
+import ../timetable { Booking }
 import ./timetable_rules {
   are_same_bookings, falls_on, played_by_hand, skips_by_hand, skips_now, with_due_sent,
 }
