@@ -41,6 +41,13 @@ pub fn Vessel.full(capacity: Amount, purity: Purity) -> Vessel {
 
 pub fn Vessel.room(self) -> Amount { @capacity - @gas.amount }
 
+// What the vessel reads, which leaves out any part of a litre.
+pub fn Vessel.litres(self) -> Int { @gas.amount / litre }
+
+// One that reads 0 may still hold a trace, which can be released. One that's used up has none.
+pub fn Vessel.reads_zero(self) -> Bool { @litres() == 0 }
+pub fn Vessel.is_used_up(self) -> Bool { @gas.amount == 0 }
+
 pub fn Vessel.add(edit self, gas: Gas) {
   require gas.amount <= @room()
 

@@ -28,17 +28,12 @@ fn Bank.bought() -> Bank {
 
 pub fn Bank.amount(self) -> Amount { @cylinders.gas.amount }
 
-// What the bank reads, which leaves out any part of a litre.
-pub fn Bank.litres(self) -> Int { @amount() / litre }
-
-fn Bank.reads_zero(self) -> Bool { @litres() == 0 }
-
-fn Bank.is_used_up(self) -> Bool { @amount() == 0 }
+pub fn Bank.litres(self) -> Int { @cylinders.litres() }
 
 // Gives as much as it can of what's wanted.
 fn Bank.draw(edit self, wanted: Flow) -> Gas {
   drawn = @cylinders.release(min(wanted, @amount()))
-  if @reads_zero() { @is_flagged = true }
+  if @cylinders.reads_zero() { @is_flagged = true }
   drawn
 }
 
@@ -118,10 +113,10 @@ pub fn Reserve.draw(edit self, wanted: Flow) -> Gas {
 
   drawn = @draw_from(@duty, wanted)
   other = @duty.other()
-  if drawn.amount == wanted or @bank(other).is_used_up() { return drawn }
+  if drawn.amount == wanted or @bank(other).cylinders.is_used_up() { return drawn }
 
   // A bank that was taken off duty with just a trace gives that up without going back on duty.
-  if not @bank(other).reads_zero() { @duty = other }
+  if not @bank(other).cylinders.reads_zero() { @duty = other }
   drawn.mixed_with(@draw_from(other, wanted - drawn.amount))
 }
 
@@ -135,7 +130,7 @@ pub fn Reserve.put_on_duty(edit self, side: Side) -> Bool {
   claim result == (side == old @duty or (old self).bank(side).amount() >= litre)
   claim if result { was_put_on_duty(side, old self, self) } else { self == old self }
 
-  if side != @duty and @bank(side).reads_zero() { return false }
+  if side != @duty and @bank(side).cylinders.reads_zero() { return false }
   @duty = side
   true
 }
