@@ -1,5 +1,5 @@
 // How dirty the beds can get, and how weak their gas, while the flow never goes over 630 L/min.
-// Only claims use this.
+// This is step 1 of the argument in vent.stet.
 //
 // The purity ripples with each turn, and at 630 L/min it dips to 90.05%. So one bound won't do, and
 // there's one for each second of a turn. The build works them out by following the worst turn.

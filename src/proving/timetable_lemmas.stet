@@ -89,40 +89,3 @@ pub proof fn plays_in_pieces(start: Plant, bookings: [Booking], first: Int, seco
 
   if second > 0 { plays_in_pieces(start, bookings, first, second - 1) }
 }
-
-pub proof fn keeps_reserve(start: Plant, bookings: [Booking], seconds: Int, limit: Int) {
-  require seconds >= 0 and start.demand <= limit
-  require has_no_rise(bookings, limit, start.seconds, start.seconds + seconds)
-  claim if played_by_hand(start, bookings, seconds) is some(end) {
-    left = start.reserve.total() - limit * seconds
-    end.seconds == start.seconds + seconds
-      and end.demand <= limit
-      and end.reserve.total() >= left
-      and (left < 0 or end.meters.unmet == start.meters.unmet)
-  }
-
-  if seconds > 0 and played_by_hand(start, bookings, seconds - 1) is some(before) {
-    keeps_reserve(start, bookings, seconds - 1, limit)
-    if before.after_second() is some(later) { sends_only_what_is_due(later, bookings, limit) }
-  }
-}
-
-pub proof fn keeps_beds_clean(start: Plant, bookings: [Booking], seconds: Int) {
-  require seconds >= 0 and start.demand <= 630 and start.is_keeping_up()
-  require has_no_rise(bookings, 630, start.seconds, start.seconds + seconds)
-  claim if played_by_hand(start, bookings, seconds) is some(end) {
-    end.seconds == start.seconds + seconds and end.demand <= 630 and end.is_keeping_up()
-  }
-
-  claim if played_by_hand(start, bookings, seconds) is some(end)
-      and start.has_power
-      and start.route == :tank
-      and has_no_cut(bookings, start.seconds, start.seconds + seconds) {
-    end.has_power and end.route == :tank and end.meters.vented == start.meters.vented
-  }
-
-  if seconds > 0 and played_by_hand(start, bookings, seconds - 1) is some(before) {
-    keeps_beds_clean(start, bookings, seconds - 1)
-    if before.after_second() is some(later) { sends_only_what_is_due(later, bookings, 630) }
-  }
-}
