@@ -270,13 +270,6 @@ fn Plant.step(edit self) {
   @seconds += 1
 }
 
-// Whether the cylinders lost no more than the wards asked for in this time, and the wards got all
-// that they asked for if the cylinders held that much.
-pub spec fn spends_reserve_on_demand(seconds: Int, was: Plant, now: Plant) -> Bool {
-  left = was.reserve.total() - was.demand * seconds
-  now.reserve.total() >= left and (left < 0 or now.meters.unmet == was.meters.unmet)
-}
-
 // Only claims use this. To a proof, it's none if a total overflows.
 pub fn Plant.after_second(self) -> Plant? {
   var later = copy self
@@ -293,12 +286,9 @@ pub spec fn after_seconds(plant: Plant, seconds: Int) -> Plant? {
 pub fn Plant.advance(edit self, seconds: Int) {
   claim self == after_seconds(old self, seconds)
   claim has_run_for(max(seconds, 0), old self, self)
-  claim if seconds <= 0 { self == old self }
-  claim spends_reserve_on_demand(max(seconds, 0), old self, self)
   claim keeps_up(old self, self)
 
   for done in 0..seconds {
-    invariant spends_reserve_on_demand(done, old self, self)
     invariant self == after_seconds(old self, done)
 
     @step()

@@ -203,7 +203,7 @@ test "the vent closes for good after a cut that comes a minute or more after a s
   plant.check_vent_after_cut(1 + cut_seconds)
 }
 
-// The rules for each second are claimed of `step`, so a shortcut in `advance` could get past them.
+// `advance` claims this too, by way of `after_seconds`. This test takes the steps itself.
 test "an advance is the same as that many single seconds" (
   demand: Flow,
   has_power: Bool,

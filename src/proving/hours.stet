@@ -7,7 +7,7 @@
 must only panic explicitly
 
 import ../command { Command }
-import ../plant { Plant, spends_reserve_on_demand }
+import ../plant { Plant }
 import ../simulation { Simulation }
 import ../status { Status }
 import ../timetable { Booking }
@@ -31,6 +31,13 @@ pub proof fn keeps_reserve(start: Plant, bookings: [Booking], seconds: Int, limi
     keeps_reserve(start, bookings, seconds - 1, limit)
     if before.after_second() is some(later) { sends_only_what_is_due(later, bookings, limit) }
   }
+}
+
+// Whether the cylinders lost no more than the wards asked for in this time, and the wards got all
+// that they asked for if the cylinders held that much.
+spec fn spends_reserve_on_demand(seconds: Int, was: Plant, now: Plant) -> Bool {
+  left = was.reserve.total() - was.demand * seconds
+  now.reserve.total() >= left and (left < 0 or now.meters.unmet == was.meters.unmet)
 }
 
 // The wards don't go short within the hours that a status reports, whatever callers do next, unless
