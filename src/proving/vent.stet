@@ -9,7 +9,7 @@
 // 2. One second. A plant `is_keeping_up` if its loads are within those bounds, and so is its
 //    purity unless it's venting. A cut spoils only the purity, and the 92% that closes the vent is
 //    back within the bound. `keeps_up` says that such a plant stays so, and that with power its
-//    vent stays closed. Both are in plant.stet, and `Plant.step` claims `keeps_up`.
+//    vent stays closed. Both are in plant_rules.stet, and `Plant.step` claims `keeps_up`.
 // 3. One advance. `keeps_up_through_advance` repeats step 2, with the bookings made in between.
 // 4. One command. `keeps_up_through_command` adds the other commands, which pass no time.
 // 5. Any commands. `Plant.new` claims that it's keeping up, so `keeps_vent_closed` starts there and
